@@ -1,0 +1,12 @@
+# Notes
+
+## Open questions
+- SPEC.md doesn't say whether the image's header has to fit in the simulated memory. Here it doesn't: the loader reads the header first, to learn how much memory to use, and only the packed bytes go in. The margin counts neither the header nor the loader's own code.
+
+## Rules that must always hold
+1. Loading an image gives back exactly the program that was packed, even one that won't compress.
+2. With the recorded margin, no write lands on a packed byte that's still to be read.
+3. The recorded margin is the smallest that works: one byte less isn't enough.
+4. A truncated or damaged image is refused, and no image makes the loader crash, hang or touch anything outside the simulated memory.
+5. No encoding of the matches that were found is shorter than the one that's chosen.
+6. A megabyte or two packs in seconds, however repetitive it is.
