@@ -1,0 +1,90 @@
+// The commands that a packed stream is made of. In these first bytes, L is a bit of the length and
+// D a bit of the distance. Each is stored less its minimum, and 16-bit fields are little-endian.
+//
+//   00LLLLLL                        1 to 63 literal bytes, which follow
+//   00111111 length:16              1 to 65,536 literal bytes, which follow
+//   1LLLDDDD DDDDDDDD               repeat 3 to 10 bytes, from up to 4,096 back
+//   01LLLLLL distance:16            repeat 3 to 65 bytes, from up to 65,536 back
+//   01111111 distance:16 length:16  repeat 3 to 65,538 bytes, from up to 65,536 back
+
+must not panic
+
+pub const window_size = 65_536
+pub const min_repeat = 3
+pub const max_length = 65_538
+
+// The five ways to write a command. `size` leaves out the literal bytes that follow it.
+pub table Form   | size: Size | min_length: Size | max_length: Size | max_distance: Size {
+  short_literals | 1          | 1                | 63               | 0
+  long_literals  | 3          | 1                | 65_536           | 0
+  near_repeat    | 2          | min_repeat       | 10               | 4096
+  far_repeat     | 3          | min_repeat       | 65               | window_size
+  long_repeat    | 5          | min_repeat       | max_length       | window_size
+}
+
+pub fn Form.is_literals(self) -> Bool { self is :short_literals | :long_literals }
+
+// Adds `length` bytes to the output. A repeat copies them one at a time from `distance` bytes back,
+// so it may copy what it has just written. Literals have a distance of 0.
+pub data Command { form: Form, length: Size, distance: Size = 0 }
+  where form.min_length <= length <= form.max_length,
+    distance <= form.max_distance and form.is_literals() == (distance == 0)
+
+// The bytes that it takes in the stream, with its literals.
+pub fn Command.packed_size(self) -> Size {
+  @form.size + if @form.is_literals() { @length } else { 0 }
+}
+
+const long_literals_tag: u8 = 0x3f
+const far_repeat_tag: u8 = 0x40
+const long_repeat_tag: u8 = 0x7f
+const near_repeat_tag: u8 = 0x80
+
+// Appends the command. The caller appends any literals.
+pub fn Command.write(self, edit stream: List<u8>) {
+  extra_length = @length - @form.min_length
+  match @form {
+    :short_literals => stream.push(u8(extra_length))
+    :long_literals => {
+      stream.push(long_literals_tag)
+      stream.put_le16(u16(extra_length))
+    }
+    :near_repeat => {
+      stream.push(near_repeat_tag + u8(extra_length * 16 + (@distance - 1) / 256))
+      stream.push(u8((@distance - 1) % 256))
+    }
+    :far_repeat => {
+      stream.push(far_repeat_tag + u8(extra_length))
+      stream.put_le16(u16(@distance - 1))
+    }
+    :long_repeat => {
+      stream.push(long_repeat_tag)
+      stream.put_le16(u16(@distance - 1))
+      stream.put_le16(u16(extra_length))
+    }
+  }
+}
+
+// Returns the stream's first command, or none if the stream ends before it or its literals do.
+pub inline fn first(stream: [u8]) -> Command? {
+  claim if result is some(command) { 0 < command.packed_size() <= stream.size }
+
+  tag = try stream.first()
+  command = if tag >= near_repeat_tag {
+    bits = Int(tag - near_repeat_tag)
+    distance = bits % 16 * 256 + Int(try stream.get(1)) + 1
+    Command { form: :near_repeat, length: bits / 16 + min_repeat, distance }
+  } else if tag == long_repeat_tag {
+    distance = Int(try stream.le16(1)) + 1
+    Command { form: :long_repeat, length: Int(try stream.le16(3)) + min_repeat, distance }
+  } else if tag >= far_repeat_tag {
+    distance = Int(try stream.le16(1)) + 1
+    Command { form: :far_repeat, length: Int(tag - far_repeat_tag) + min_repeat, distance }
+  } else if tag == long_literals_tag {
+    Command { form: :long_literals, length: Int(try stream.le16(1)) + 1 }
+  } else {
+    Command { form: :short_literals, length: Int(tag) + 1 }
+  }
+
+  if command.packed_size() <= stream.size { command } else { none }
+}
