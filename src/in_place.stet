@@ -1,0 +1,40 @@
+// Unpacks a stream over itself. The stream lies at the top of memory, and the program is written
+// from address 0, so the writes chase the reads upward.
+//
+//   0            written        unread            memory.size
+//   | program so far |   free   | rest of stream |
+
+must not panic
+
+import ./commands
+
+pub table Fault | message: LogLine {
+  cut_command   | "the packed bytes end partway through a command"
+  before_memory | "a repeat reaches back before the start of memory"
+  overrun       | "a write would land on unread input or beyond the end of memory"
+}
+
+// Unpacks the stream that fills the memory from `start` on, and returns the program's size. It
+// fails instead of carrying out a command that isn't safe.
+pub fn unpack(edit memory: [u8], start: Size) -> Size fails Fault {
+  require start <= memory.size
+  claim if succeeds { result <= memory.size }
+
+  var written: Size = 0, unread: Size = start
+  while unread < memory.size {
+    command = commands.first(memory[unread..]) else fail :cut_command
+    unread += command.packed_size()
+    if written + command.length > unread { fail :overrun }
+
+    if command.form.is_literals() {
+      memory.copy_items(unread - command.length, written, command.length)
+    } else {
+      if command.distance > written { fail :before_memory }
+      for at in written..written + command.length { memory[at] = memory[at - command.distance] }
+    }
+
+    written += command.length
+  }
+
+  written
+}
