@@ -38,3 +38,18 @@ pub fn unpack(edit memory: [u8], start: Size) -> Size fails Fault {
 
   written
 }
+
+// Traces the unpacking without moving any bytes, and returns how much memory it needs beyond the
+// size of the program.
+pub fn smallest_margin(stream: [u8]) -> Size fails Fault {
+  // The stream has to start as far above address 0 as the writes ever get ahead of the reads.
+  var written = 0, consumed: Size = 0, start = 0
+  while consumed < stream.size {
+    command = commands.first(stream[consumed..]) else fail :cut_command
+    consumed += command.packed_size()
+    written += command.length
+    start = max(start, written - consumed)
+  }
+
+  start + stream.size - written
+}
