@@ -23,3 +23,28 @@ pub fn stream(steps: [Step]) -> (List<u8>, Size) {
 
   (bytes, size)
 }
+
+// Part of a made-up program. Noise won't compress, and an echo repeats what came before it.
+pub type Piece = noise(u8) | two_letters(u8) | fill(u8, u8) | echo(u8, u16)
+
+pub fn program(pieces: [Piece]) -> List<u8> {
+  var bytes = List<u8>(), rng = random.new(2)
+  for piece in pieces {
+    match piece {
+      :noise(length) => bytes.extend(rng.bytes(length))
+      :two_letters(length) => for _ in 0..length { bytes.push('a' + u8(rng.below(2))) }
+      :fill(length, byte) => bytes.grow_by(length, byte)
+      :echo(length, back) => if not bytes.is_empty() {
+        distance = 1 + back % bytes.size
+        for _ in 0..length { bytes.push(bytes[bytes.size - distance]) }
+      }
+    }
+  }
+
+  bytes
+}
+
+pub fn noise(size: Size) -> List<u8> {
+  var rng = random.new(3)
+  rng.bytes(size)
+}

@@ -1,0 +1,99 @@
+// Finds where each position of a program repeats earlier bytes, by hash chains.
+import ./commands { Form, min_repeat, window_size }
+
+// How many earlier positions are tried for each position.
+const search_depth = 128
+
+// A match this long ends the search, and what's left of it serves the following positions with no
+// search. So repetitive input isn't compared again at each position, which would be quadratic.
+const long_enough = 96
+
+const hash_bits = 16
+const no_position = u32.max_value()
+
+// The next `length` bytes equal those `distance` bytes back. A length of 0 means no match.
+pub data Match { length: u32 = 0, distance: u32 = 0 }
+
+// The best matches at one position. `near` is the longest that the cheapest form can reach. Any
+// prefix of a match is a match too, so these two stand for all that the search saw.
+pub data Found { near: Match = Match {}, longest: Match = Match {} }
+
+// Returns what's left of the match one byte later.
+fn Match.advanced(self) -> Match {
+  if @length > min_repeat { Match { ..self, length: @length - 1 } } else { Match {} }
+}
+
+// Links each position in the window to the previous one whose first three bytes have the same hash.
+type Chains {
+  latest: List<u32> = List.filled(1 << hash_bits, no_position),
+  previous: List<u32> = List.filled(window_size, no_position),
+}
+
+fn hash(program: [u8], at: Size) -> u32 {
+  bytes = u32(program.load_le16(at)) | (u32(program[at + 2]) << 16)
+  (bytes *% 0x9e37_79b1) >> (32 - hash_bits)
+}
+
+// Returns the matches at each position.
+pub fn find(program: [u8]) -> List<Found> {
+  require program.size < no_position
+
+  var all = List.filled(program.size, Found {}), chains = Chains {}, found = Found {}
+  for at in 0..=program.size - min_repeat {
+    slot = hash(program, at)
+    found = Found { near: found.near.advanced(), longest: found.longest.advanced() }
+    if found.longest.length < long_enough {
+      found = chains.search(program, at, chains.latest[slot], found)
+    }
+
+    all[at] = found
+    chains.previous[at % window_size] = chains.latest[slot]
+    chains.latest[slot] = u32(at)
+  }
+
+  all
+}
+
+// Follows the chain that starts at `first`, nearest position first, to improve on `known`.
+fn Chains.search(self, program: [u8], at: Size, first: u32, known: Found) -> Found {
+  previous = @previous[..window_size]
+  wanted = program[at..]
+  var found = known, candidate = first
+  for _ in 0..search_depth {
+    if candidate == no_position or at - candidate > window_size { break }
+    distance = u32(at - candidate)
+    is_near = distance <= Form.near_repeat.max_distance
+    to_beat = max(if is_near { found.near.length } else { found.longest.length }, min_repeat - 1)
+    if to_beat >= wanted.size { break }
+
+    // Most candidates are ruled out by the one byte that a longer match would need.
+    earlier = program[candidate..]
+    if earlier[to_beat] == wanted[to_beat] {
+      length = u32(shared_length(earlier, wanted))
+      if length > to_beat {
+        if is_near { found.near = Match { length, distance } }
+        if length > found.longest.length { found.longest = Match { length, distance } }
+        if length >= long_enough { break }
+      }
+    }
+
+    candidate = previous[candidate % window_size]
+  }
+
+  found
+}
+
+// Returns how many bytes at the start of the two are equal, comparing eight at a time.
+fn shared_length(earlier: [u8], wanted: [u8]) -> Size {
+  require wanted.size <= earlier.size
+
+  var length: Size = 0
+  while length + 8 <= wanted.size {
+    difference = earlier.load_le64(length) ^ wanted.load_le64(length)
+    if difference != 0 { return length + difference.trailing_zeros() / 8 }
+    length += 8
+  }
+
+  while length < wanted.size and earlier[length] == wanted[length] { length += 1 }
+  length
+}
