@@ -1,0 +1,86 @@
+// A boot image is a header and then a packed stream. The header has six little-endian 32-bit
+// fields:
+//
+//    0  the bytes "IPB1"
+//    4  the CRC-32 of the rest of the image, from byte 8 on
+//    8  the size of the stream
+//   12  the size of the program
+//   16  the margin: the memory that unpacking needs beyond the program's size
+//   20  the CRC-32 of the program
+
+must not panic
+
+import crc
+import ./commands { Form }
+import ./in_place
+
+const magic = "IPB1"
+const checked_from = 8
+pub const header_size = 24
+
+pub data Header { stream_size: u32, program_size: u32, margin: u32, program_checksum: u32 }
+
+pub fn Header.memory_size(self) -> Size { Int(@program_size) + @margin }
+
+pub table Refusal  | message: LogLine {
+  not_an_image     | "it isn't a boot image"
+  truncated        | "the image is cut short"
+  trailing_bytes   | "the image is longer than its header says"
+  bad_checksum     | "the image doesn't match its checksum"
+  impossible_sizes | "the sizes in the header are impossible"
+  wrong_program    | "the unpacked program doesn't match its size or checksum"
+}
+
+pub fn assemble(header: Header, stream: [u8]) -> List<u8> {
+  var image = copy magic.bytes
+  image.put_le32(0)  // The checksum goes here, once the rest is known.
+  image.put_le32(header.stream_size)
+  image.put_le32(header.program_size)
+  image.put_le32(header.margin)
+  image.put_le32(header.program_checksum)
+  image.extend(stream)
+  image.store_le32(4, crc.crc32(0, image[checked_from..]))
+  image
+}
+
+// Returns the header of an image that's whole and matches its checksum.
+pub fn read_header(image: [u8]) -> Header fails Refusal {
+  if not magic.bytes.starts_with(image.first_items(magic.size)) { fail :not_an_image }
+  if image.size < header_size { fail :truncated }
+  header = Header {
+    stream_size: image.load_le32(8),
+    program_size: image.load_le32(12),
+    margin: image.load_le32(16),
+    program_checksum: image.load_le32(20),
+  }
+
+  if image.size - header_size < header.stream_size { fail :truncated }
+  if image.size - header_size > header.stream_size { fail :trailing_bytes }
+  if image.load_le32(4) != crc.crc32(0, image[checked_from..]) { fail :bad_checksum }
+  if not header.is_possible() { fail :impossible_sizes }
+  header
+}
+
+// Anyone can forge a checksum, so this keeps a tiny image from asking for a huge memory. No command
+// packs tighter than a long repeat, and no stream needs a margin larger than itself.
+fn Header.is_possible(self) -> Bool {
+  Int(@program_size) * Form.long_repeat.size <= Int(@stream_size) * Form.long_repeat.max_length
+    and @margin <= @stream_size <= @memory_size()
+}
+
+// Puts the stream at the top of a memory of the size that the header gives, unpacks it there, and
+// returns the program.
+pub fn load(image: [u8]) -> List<u8> fails Refusal | in_place.Fault {
+  header = read_header(image)
+  start = header.memory_size() - header.stream_size
+  var memory = List.filled(header.memory_size(), u8(0))
+  memory[start..].copy_from(image[header_size..])
+
+  size = in_place.unpack(edit memory, start)
+  memory.truncate(size)
+  if size != header.program_size or crc.crc32(0, memory) != header.program_checksum {
+    fail Refusal.wrong_program
+  }
+
+  memory
+}
