@@ -1,0 +1,32 @@
+// Turns a program into a boot image.
+import crc
+import ./encoding
+import ./image { Header }
+import ./in_place
+import ./matches
+
+// The header's sizes have 32 bits, and a stream can be a little larger than its program.
+const max_program_size = 1 << 31
+
+pub table Refusal | message: LogLine {
+  too_large       | "an image can't hold a program of more than 2 GiB"
+}
+
+pub fn pack(program: [u8]) -> List<u8> fails Refusal {
+  if program.size > max_program_size { fail :too_large }
+
+  stream = encoding.cheapest(program, matches.find(program))
+  margin = in_place.smallest_margin(stream) catch _ { panic("the new stream is malformed") }
+  header = Header {
+    stream_size: u32(stream.size),
+    program_size: u32(program.size),
+    margin: u32(margin),
+    program_checksum: crc.crc32(0, program),
+  }
+
+  // Loading takes a sliver of the time that packing does, so no image leaves here untried.
+  packed = image.assemble(header, stream)
+  loaded = image.load(packed) catch _ { panic("the new image doesn't load") }
+  if loaded != program { panic("the new image loads as another program") }
+  packed
+}
