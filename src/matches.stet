@@ -4,8 +4,8 @@ import ./commands { Form, min_repeat, window_size }
 // How many earlier positions are tried for each position.
 const search_depth = 128
 
-// A match this long ends the search, and what's left of it serves the following positions with no
-// search. So repetitive input isn't compared again at each position, which would be quadratic.
+// While this much is left of an earlier position's match, it's used with no search. So a long
+// stretch of repetitive input isn't compared again at each position, which would be quadratic.
 const long_enough = 96
 
 const hash_bits = 16
@@ -66,14 +66,12 @@ fn Chains.search(self, program: [u8], at: Size, first: u32, known: Found) -> Fou
     to_beat = max(if is_near { found.near.length } else { found.longest.length }, min_repeat - 1)
     if to_beat >= wanted.size { break }
 
-    // Most candidates are ruled out by the one byte that a longer match would need.
     earlier = program[candidate..]
-    if earlier[to_beat] == wanted[to_beat] {
+    if could_be_longer(earlier, wanted, to_beat) {
       length = u32(shared_length(earlier, wanted))
       if length > to_beat {
         if is_near { found.near = Match { length, distance } }
         if length > found.longest.length { found.longest = Match { length, distance } }
-        if length >= long_enough { break }
       }
     }
 
@@ -81,6 +79,12 @@ fn Chains.search(self, program: [u8], at: Size, first: u32, known: Found) -> Fou
   }
 
   found
+}
+
+// Rules out most candidates in one step, by the last few bytes that a longer match would need.
+fn could_be_longer(earlier: [u8], wanted: [u8], length: Size) -> Bool {
+  if length < 3 { return earlier[length] == wanted[length] }
+  earlier.load_le32(length - 3) == wanted.load_le32(length - 3)
 }
 
 // Returns how many bytes at the start of the two are equal, comparing eight at a time.

@@ -57,3 +57,9 @@ test "a short near match is kept beside a longer far one" {
     longest: Match { length: 6, distance: 5011 },
   }
 }
+
+test "a long match doesn't hide a longer one that's farther back" {
+  block = samples.noise(1000)
+  program = concat([block, block[..200], "-", block])
+  expect find(program)[1201].longest == Match { length: 1000, distance: 1201 }
+}
