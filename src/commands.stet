@@ -9,6 +9,8 @@
 
 must not panic
 
+import ./meaning
+
 pub const window_size = 65_536
 pub const min_repeat = 3
 pub const max_length = 65_538
@@ -67,7 +69,14 @@ pub fn Command.write(self, edit stream: List<u8>) {
 
 // Returns the stream's first command, or none if the stream ends before it or its literals do.
 pub inline fn first(stream: [u8]) -> Command? {
+  claim (result is not none) == meaning.starts_whole(stream)
   claim if result is some(command) { 0 < command.packed_size() <= stream.size }
+  claim if result is some(command) {
+    step = meaning.first_step(stream)
+    command.packed_size() == step.size
+      and command.length == step.length
+      and command.distance == step.distance
+  }
 
   tag = try stream.first()
   command = if tag >= near_repeat_tag {

@@ -7,6 +7,7 @@
 must not panic
 
 import ./commands
+import ./meaning { gap_needed, is_valid, unpacked_size }
 
 pub table Fault | message: LogLine {
   cut_command   | "the packed bytes end partway through a command"
@@ -18,10 +19,21 @@ pub table Fault | message: LogLine {
 // fails instead of carrying out a command that isn't safe.
 pub fn unpack(edit memory: [u8], start: Size) -> Size fails Fault {
   require start <= memory.size
-  claim if succeeds { result <= memory.size }
+  spec stream = (old memory)[start..]
+  claim succeeds == (is_valid(stream, 0) and gap_needed(stream) <= start)
+  claim if succeeds { result == unpacked_size(stream) and result <= memory.size }
+  claim terminates
 
   var written: Size = 0, unread: Size = start
   while unread < memory.size {
+    // No write has landed on a byte that's still to be read.
+    invariant written <= unread <= memory.size and memory[unread..] == (old memory)[unread..]
+
+    invariant is_valid(stream, 0) == is_valid((old memory)[unread..], written)
+    invariant (gap_needed(stream) <= start)
+      == (gap_needed((old memory)[unread..]) <= unread - written)
+    invariant unpacked_size(stream) == written + unpacked_size((old memory)[unread..])
+
     command = commands.first(memory[unread..]) else fail :cut_command
     unread += command.packed_size()
     if written + command.length > unread { fail :overrun }
@@ -42,9 +54,18 @@ pub fn unpack(edit memory: [u8], start: Size) -> Size fails Fault {
 // Traces the unpacking without moving any bytes, and returns how much memory it needs beyond the
 // size of the program.
 pub fn smallest_margin(stream: [u8]) -> Size fails Fault {
+  claim if is_valid(stream, 0) { succeeds }
+  claim if succeeds { result == meaning.margin(stream) }
+
   // The stream has to start as far above address 0 as the writes ever get ahead of the reads.
   var written = 0, consumed: Size = 0, start = 0
   while consumed < stream.size {
+    invariant consumed <= stream.size and 0 <= written <= 16_384 * consumed
+    invariant max(0, written - consumed) <= start <= written
+    invariant gap_needed(stream) == max(start, written - consumed + gap_needed(stream[consumed..]))
+    invariant unpacked_size(stream) == written + unpacked_size(stream[consumed..])
+    invariant if is_valid(stream, 0) { is_valid(stream[consumed..], written) }
+
     command = commands.first(stream[consumed..]) else fail :cut_command
     consumed += command.packed_size()
     written += command.length
