@@ -7,7 +7,7 @@
 must not panic
 
 import ./commands
-import ./meaning { gap_needed, is_valid, unpacked_size }
+import ./meaning { gap_needed, is_valid, repeated, unpacked, unpacked_size }
 
 pub table Fault | message: LogLine {
   cut_command   | "the packed bytes end partway through a command"
@@ -22,6 +22,7 @@ pub fn unpack(edit memory: [u8], start: Size) -> Size fails Fault {
   spec stream = (old memory)[start..]
   claim succeeds == (is_valid(stream, 0) and gap_needed(stream) <= start)
   claim if succeeds { result == unpacked_size(stream) and result <= memory.size }
+  claim if succeeds { memory[..result] == unpacked([], stream) }
   claim terminates
 
   var written: Size = 0, unread: Size = start
@@ -33,6 +34,7 @@ pub fn unpack(edit memory: [u8], start: Size) -> Size fails Fault {
     invariant (gap_needed(stream) <= start)
       == (gap_needed((old memory)[unread..]) <= unread - written)
     invariant unpacked_size(stream) == written + unpacked_size((old memory)[unread..])
+    invariant unpacked([], stream) == unpacked(memory[..written], (old memory)[unread..])
 
     command = commands.first(memory[unread..]) else fail :cut_command
     unread += command.packed_size()
@@ -42,13 +44,27 @@ pub fn unpack(edit memory: [u8], start: Size) -> Size fails Fault {
       memory.copy_items(unread - command.length, written, command.length)
     } else {
       if command.distance > written { fail :before_memory }
-      for at in written..written + command.length { memory[at] = memory[at - command.distance] }
+      repeat(edit memory, written, command.distance, command.length)
     }
 
     written += command.length
   }
 
   written
+}
+
+// Copies one byte at a time, since the source may run on into the bytes that are being written.
+fn repeat(edit memory: [u8], to: Size, distance: Size, length: Size) {
+  require 0 < distance <= to, to + length <= memory.size
+  claim memory[..to + length] == repeated((old memory)[..to], distance, length)
+  claim memory[to + length..] == (old memory)[to + length..]
+
+  for at in to..to + length {
+    invariant memory[..at] == repeated((old memory)[..to], distance, at - to)
+    invariant memory[at..] == (old memory)[at..]
+
+    memory[at] = memory[at - distance]
+  }
 }
 
 // Traces the unpacking without moving any bytes, and returns how much memory it needs beyond the

@@ -9,6 +9,7 @@ pub spec data Step { size: Int, length: Int, distance: Int }
 // `starts_whole` says whether there were any.
 pub spec fn first_step(stream: [u8]) -> Step {
   claim result.size >= 2 and result.length >= 1 and result.distance >= 0
+  claim if result.distance == 0 { result.length < result.size }
 
   tag = byte_at(stream, 0)
   if tag < 0x3f {
@@ -60,3 +61,25 @@ pub spec fn gap_needed(stream: [u8]) -> Int {
 
 // The least memory that the stream can be unpacked in, less the size of its program.
 pub spec fn margin(stream: [u8]) -> Int { gap_needed(stream) + stream.size - unpacked_size(stream) }
+
+// What a valid stream unpacks to after `done`, with the input and the output kept apart.
+pub spec fn unpacked(done: [u8], stream: [u8]) -> [u8] {
+  decreases stream.size
+
+  if not starts_whole(stream) { return done }
+  step = first_step(stream)
+  more = if step.distance == 0 {
+    done + stream[step.size - step.length..step.size]
+  } else {
+    repeated(done, step.distance, step.length)
+  }
+
+  unpacked(more, stream[step.size..])
+}
+
+// Adds `count` bytes to `done`, each a copy of the one `distance` before it.
+pub spec fn repeated(done: [u8], distance: Int, count: Int) -> [u8] {
+  if count <= 0 { return done }
+  before = repeated(done, distance, count - 1)
+  before + [before.get(before.size - distance) else 0]
+}
