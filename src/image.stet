@@ -13,6 +13,7 @@ must not panic
 import crc
 import ./commands { Form }
 import ./in_place
+import ./meaning
 
 const magic = "IPB1"
 const checked_from = 8
@@ -32,6 +33,9 @@ pub table Refusal  | message: LogLine {
 }
 
 pub fn assemble(header: Header, stream: [u8]) -> List<u8> {
+  claim result.size >= header_size and result[header_size..] == stream
+  claim result.load_le32(16) == header.margin
+
   var image = copy magic.bytes
   image.put_le32(0)  // The checksum goes here, once the rest is known.
   image.put_le32(header.stream_size)
@@ -71,6 +75,10 @@ fn Header.is_possible(self) -> Bool {
 // Puts the stream at the top of a memory of the size that the header gives, unpacks it there, and
 // returns the program.
 pub fn load(image: [u8]) -> List<u8> fails Refusal | in_place.Fault {
+  claim succeeds == (is_intact(image) and is_consistent(image))
+  claim if succeeds { result == meaning.unpacked([], image[header_size..]) }
+  claim terminates
+
   header = read_header(image)
   start = header.memory_size() - header.stream_size
   var memory = List.filled(header.memory_size(), u8(0))
@@ -83,4 +91,40 @@ pub fn load(image: [u8]) -> List<u8> fails Refusal | in_place.Fault {
   }
 
   memory
+}
+
+// Whether the image has the magic bytes, and the length and checksum that its header gives.
+pub spec fn is_intact(image: [u8]) -> Bool {
+  image.size >= 24
+    and image[..4] == "IPB1".bytes
+    and image.size == 24 + image.load_le32(8)
+    and image.load_le32(4) == crc.crc32_of(0, image[8..])
+}
+
+// Whether an intact image's stream is valid, and suits the size, margin and checksum in its header.
+pub spec fn is_consistent(image: [u8]) -> Bool {
+  if image.size < 24 { return false }
+  stream = image[24..]
+  meaning.is_valid(stream, 0)
+    and image.load_le32(12) == meaning.unpacked_size(stream)
+    and meaning.margin(stream) <= image.load_le32(16) <= stream.size
+    and image.load_le32(20) == crc.crc32_of(0, meaning.unpacked([], stream))
+}
+
+// `load` only accepts an intact image, so these two say that it refuses such a copy of one.
+pub proof fn truncation_is_noticed(image: [u8], size: Int) {
+  require is_intact(image), 0 <= size < image.size
+  claim not is_intact(image[..size])
+}
+
+pub proof fn a_changed_byte_is_noticed(image: [u8], at: Int, byte: u8) {
+  require is_intact(image), 0 <= at < image.size, byte != image[at]
+  claim not is_intact(image.with_item_at(at, byte))
+
+  if at >= 8 {
+    prove image.with_item_at(at, byte)[8..] == image[8..].with_item_at(at - 8, byte)
+    crc.crc32_shows_change(0, image[8..], at - 8, byte)
+  } else {
+    prove image.with_item_at(at, byte)[8..] == image[8..]
+  }
 }

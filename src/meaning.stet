@@ -42,7 +42,7 @@ pub spec fn is_valid(stream: [u8], written: Int) -> Bool {
 }
 
 pub spec fn unpacked_size(stream: [u8]) -> Int {
-  claim result >= 0
+  claim 0 <= 5 * result <= 65_538 * stream.size
 
   if not starts_whole(stream) { return 0 }
   step = first_step(stream)

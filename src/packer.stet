@@ -4,6 +4,7 @@ import ./encoding
 import ./image { Header }
 import ./in_place
 import ./matches
+import ./meaning
 
 // The header's sizes have 32 bits, and a stream can be a little larger than its program.
 const max_program_size = 1 << 31
@@ -13,6 +14,16 @@ pub table Refusal | message: LogLine {
 }
 
 pub fn pack(program: [u8]) -> List<u8> fails Refusal {
+  claim fails == (program.size > 1 << 31)
+
+  // The header's margin is the smallest for the stream that follows it.
+  claim if succeeds {
+    result.load_le32(16) == meaning.margin(result[image.header_size..])
+  }
+
+  // This holds because of the check at the end.
+  claim if succeeds { image.load(result) == program }
+
   if program.size > max_program_size { fail :too_large }
 
   stream = encoding.cheapest(program, matches.find(program))
