@@ -121,10 +121,5 @@ pub proof fn a_changed_byte_is_noticed(image: [u8], at: Int, byte: u8) {
   require is_intact(image), 0 <= at < image.size, byte != image[at]
   claim not is_intact(image.with_item_at(at, byte))
 
-  if at >= 8 {
-    prove image.with_item_at(at, byte)[8..] == image[8..].with_item_at(at - 8, byte)
-    crc.crc32_shows_change(0, image[8..], at - 8, byte)
-  } else {
-    prove image.with_item_at(at, byte)[8..] == image[8..]
-  }
+  if at >= 8 { crc.crc32_shows_change(0, image[8..], at - 8, byte) }
 }

@@ -59,12 +59,7 @@ fn repeat(edit memory: [u8], to: Size, distance: Size, length: Size) {
   claim memory[..to + length] == repeated((old memory)[..to], distance, length)
   claim memory[to + length..] == (old memory)[to + length..]
 
-  for at in to..to + length {
-    invariant memory[..at] == repeated((old memory)[..to], distance, at - to)
-    invariant memory[at..] == (old memory)[at..]
-
-    memory[at] = memory[at - distance]
-  }
+  for at in to..to + length { memory[at] = memory[at - distance] }
 }
 
 // Traces the unpacking without moving any bytes, and returns how much memory it needs beyond the
@@ -76,6 +71,7 @@ pub fn smallest_margin(stream: [u8]) -> Size fails Fault {
   // The stream has to start as far above address 0 as the writes ever get ahead of the reads.
   var written = 0, consumed: Size = 0, start = 0
   while consumed < stream.size {
+    // The tightest command writes fewer than 16,384 bytes for each of its own, so no sum overflows.
     invariant consumed <= stream.size and 0 <= written <= 16_384 * consumed
     invariant max(0, written - consumed) <= start <= written
     invariant gap_needed(stream) == max(start, written - consumed + gap_needed(stream[consumed..]))
