@@ -10,3 +10,10 @@
 4. A truncated or damaged image is refused, and no image makes the loader crash, hang or touch anything outside the simulated memory.
 5. No encoding of the matches that were found is shorter than the one that's chosen.
 6. A megabyte or two packs in seconds, however repetitive it is.
+
+## Other rules
+- An image with bytes after its stream is refused, so it can't be padded to a whole sector.
+- The stream is chosen for its size alone. The margin is the smallest for that stream, and another stream of the same size might need less.
+- An empty program is allowed. Its image is just the header.
+- `pack` and `load` replace an existing output file, but refuse one that's also the named input, with exit code 2.
+- A refused image leaves the output file as it was.
