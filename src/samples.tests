@@ -48,3 +48,38 @@ pub fn noise(size: Size) -> List<u8> {
   var rng = random.new(3)
   rng.bytes(size)
 }
+
+// What a boot program is made of. A table hardly gains or loses by packing, so it's full of ties.
+pub type Content = code | table | picture | run | short_runs | sectors | noise
+
+// About 16 bytes for each unit of size. `variety` is how many instructions, colors and so on.
+pub data Section { content: Content, size: u8, variety: u8 }
+
+pub fn boot_program(sections: [Section]) -> List<u8> {
+  var rng = random.new(4)
+  sections.flat_map(section => {
+    made_of(section.content, 16 * Int(section.size), 1 + Int(section.variety), edit rng)
+  })
+}
+
+// Returns at least `size` bytes.
+pub fn made_of(content: Content, size: Size, variety: Size, edit rng: random.Rng) -> List<u8> {
+  var bytes = List<u8>(), stock = noise(2 * variety + 20)
+  while bytes.size < size {
+    choice = rng.below(variety)
+    match content {
+      :code => bytes.extend(concat([stock[choice..][..1 + choice % 20], rng.bytes(choice % 3)]))
+      :table => bytes.put_le32(u32(bytes.size / 4 * variety))
+      :picture => bytes.push(stock[rng.below(2 + variety % 7)])
+      :run => bytes.grow_by(size, stock[variety % 3])
+      :short_runs => bytes.extend(concat([List.filled(choice, u8(0)), [stock[rng.below(20)]]]))
+      :sectors => {
+        stock[2 * choice] = u8(rng.below(256))
+        bytes.extend(stock[..2 * variety])
+      }
+      :noise => bytes.extend(rng.bytes(1 + choice))
+    }
+  }
+
+  bytes
+}

@@ -15,6 +15,19 @@ from pathlib import Path
 SIZE = 2 << 20
 MAX_CPU_SECONDS = 10
 
+# The checksums of the images that the plain match finder and encoder make.
+PLAIN_CHECKSUMS = {
+    "made-up code": 0xD5EE73A4,
+    "noise": 0xEFB903E1,
+    "zeros": 0x5CBA36F3,
+    "zeros, then noise": 0xFA4A8D4E,
+    "one block, repeated": 0x9180970E,
+    "Fibonacci word": 0x101E7909,
+    "two letters": 0xA8243CBC,
+    "short runs": 0x81D38384,
+    "numbered records": 0x051F11EE,
+}
+
 
 def fill(next_piece):
     data = bytearray()
@@ -113,6 +126,7 @@ for name, program, max_stream_size in programs(random.Random(1)):
     header = (b"IPB1", zlib.crc32(image[8:]), len(stream), SIZE, margin, zlib.crc32(program))
     assert unpacked == program, name
     assert struct.unpack("<4s5I", image[:24]) == header, name
+    assert header[1] == PLAIN_CHECKSUMS[name], f"{name}: not the plain packer's image"
     assert len(stream) <= max_stream_size, f"{name}: {len(stream)} bytes"
     print(f"{name:20} {len(stream):8} bytes, margin {margin:2},",
           f"pack {pack_seconds:.2f} s, load {load_seconds:.3f} s")
