@@ -69,6 +69,8 @@ fn choose(all: [Found]) -> List<Choice> {
   choices
 }
 
+pub fn least_costs(all: [Found]) -> List<u32> { choose(all).map(choice => choice.cost) }
+
 // Returns the packed stream. `all` has the matches at each position of the program.
 pub fn cheapest(program: [u8], all: [Found]) -> List<u8> {
   require all.size == program.size

@@ -1,0 +1,110 @@
+// Holds two matches for each position of a program: the longest, and the longest that's near enough
+// for the cheapest form. Most positions only have what's left of the previous one's match, which
+// has the same end and distance, so just the changes are stored. Ends never move back.
+import ./rows { Lane, Row, lanes }
+
+// The bytes up to `end` equal those `distance` back. With fewer than three left, it's no match.
+pub data Match { end: Size = 0, distance: Size = 1 }
+
+// An end is stored as its offset from the start of its group, or as this if that's too large. Then
+// it's the group's `reach`, since nothing replaces a match while it has that far to go.
+pub const far_off: u8 = 255
+
+pub inline fn end_offset(end: Int, start: Size) -> u8 { u8((end - start).clamp(0, far_off)) }
+
+// One kind of match over a group. It has an entry for each bit of `changes`, from `first` on.
+pub data Track { changes: u64, first: Size }
+
+// The 64 positions that start at a multiple of 64. `reach` is where their last match ends.
+pub data Group { near_changes: u64 = 1, longest_changes: u64 = 1, first: u32 = 0, reach: u32 = 0 }
+
+pub inline fn Group.near(self) -> Track { Track { changes: @near_changes, first: @first } }
+
+pub inline fn Group.longest(self) -> Track {
+  Track { changes: @longest_changes, first: Int(@first) + @near_changes.count_ones() }
+}
+
+pub inline fn Group.end(self, start: Size, offset: u8) -> Int {
+  if offset == far_off { Int(@reach) } else { start + offset }
+}
+
+// The matches for a stretch of the program, which is one core's share of the work at a time.
+pub type Block {
+  pub readonly start: Size,
+  pub readonly end: Size,
+  groups: List<Group>,
+  entry_count: Size = 0,
+
+  // These have a row to spare after the entries, so that a track can be read as a whole row.
+  ends: List<u8> = [],
+  distances_less_one: List<u16> = [],
+}
+
+pub fn Block.new(start: Size, end: Size) -> Block {
+  require start % lanes == 0, start <= end
+
+  Block { start, end, groups: List.filled((end - start).ceil_div(lanes), Group {}) }
+}
+
+pub inline fn Block.group_at(self, at: Size) -> Group { @groups[Size(at - @start) / lanes] }
+
+// Sets the group at `start`. Its tracks must have been added one after the other.
+pub inline fn Block.set_group(edit self, start: Size, near: Track, longest: Track, reach: Size) {
+  @groups[Size(start - @start) / lanes] = Group {
+    near_changes: near.changes,
+    longest_changes: longest.changes,
+    first: u32(near.first),
+    reach: u32(reach),
+  }
+}
+
+// Adds a track that has a new match in each lane of `changes`, which has to include the first.
+pub inline fn Block.add_track(
+  edit self,
+  changes: u64,
+  ends: Row,
+  distance: fn(Lane) -> Size,
+) -> Track {
+  first = @entry_count
+  if @ends.size < first + 2 * lanes { @grow() }
+  edit new_ends = @ends[first..first + lanes]
+  edit new_distances = @distances_less_one[first..first + lanes]
+  var left = changes
+  for entry in 0..changes.count_ones() {
+    lane = left.trailing_zeros()
+    new_ends[entry] = ends[lane]
+    new_distances[entry] = u16(distance(lane) - 1)
+    left &= left - 1
+  }
+
+  @entry_count += changes.count_ones()
+  Track { changes, first }
+}
+
+fn Block.grow(edit self) {
+  @ends.grow_by(16 * lanes, 0)
+  @distances_less_one.grow_by(16 * lanes, 0)
+}
+
+inline fn Track.entry(self, lane: Lane) -> Int {
+  @first + (@changes & rows.up_to(lane)).count_ones() - 1
+}
+
+pub inline fn Block.end_offset(self, track: Track, lane: Lane) -> u8 { @ends[track.entry(lane)] }
+
+pub inline fn Block.distance(self, track: Track, lane: Lane) -> Size {
+  Int(@distances_less_one[track.entry(lane)]) + 1
+}
+
+// Returns `end_offset` for every lane.
+pub inline fn Block.end_offsets(self, track: Track) -> Row {
+  var is_change = [u8(0); lanes], offsets = [u8(0); lanes]
+  for k in 0..lanes {
+    is_change[k] = if ((track.changes & ~1) >> k) & 1 == 1 { 1 } else { 0 }
+  }
+
+  entries = rows.running(is_change, 0, (a, b) => a + b)
+  ends = rows.load(@ends, track.first)
+  for k in 0..lanes { offsets[k] = ends[entries[k] % lanes] }
+  offsets
+}
