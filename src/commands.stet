@@ -42,28 +42,18 @@ const far_repeat_tag: u8 = 0x40
 const long_repeat_tag: u8 = 0x7f
 const near_repeat_tag: u8 = 0x80
 
-// Appends the command. The caller appends any literals.
-pub fn Command.write(self, edit stream: List<u8>) {
-  extra_length = @length - @form.min_length
+// Returns the command's bytes, with the first in the low bits. The caller adds any literals.
+pub inline fn Command.bits(self) -> u64 {
+  length = u64(@length - @form.min_length)
   match @form {
-    :short_literals => stream.push(u8(extra_length))
-    :long_literals => {
-      stream.push(long_literals_tag)
-      stream.put_le16(u16(extra_length))
-    }
+    :short_literals => length
+    :long_literals => long_literals_tag + (length << 8)
     :near_repeat => {
-      stream.push(near_repeat_tag + u8(extra_length * 16 + (@distance - 1) / 256))
-      stream.push(u8((@distance - 1) % 256))
+      distance = u64(@distance - 1)
+      near_repeat_tag + (length << 4) + (distance >> 8) + ((distance & 0xff) << 8)
     }
-    :far_repeat => {
-      stream.push(far_repeat_tag + u8(extra_length))
-      stream.put_le16(u16(@distance - 1))
-    }
-    :long_repeat => {
-      stream.push(long_repeat_tag)
-      stream.put_le16(u16(@distance - 1))
-      stream.put_le16(u16(extra_length))
-    }
+    :far_repeat => far_repeat_tag + length + (u64(@distance - 1) << 8)
+    :long_repeat => long_repeat_tag + (u64(@distance - 1) << 8) + (length << 24)
   }
 }
 

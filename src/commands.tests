@@ -1,8 +1,4 @@
-fn bytes_of(command: Command) -> List<u8> {
-  var stream = List<u8>()
-  command.write(edit stream)
-  stream
-}
+import ./samples { bytes_of }
 
 test "each form, worked by hand" {
   expect bytes_of(Command { form: :short_literals, length: 5 }) == [0x04]

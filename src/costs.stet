@@ -14,7 +14,7 @@ import ./match_table { Block, Group }
 import ./rows { Row, lanes }
 
 // The cost of a position less that of a later one, given the low bytes of two that are close.
-pub inline fn difference(cost: u8, other: u8) -> Int { Int(i8.wrap(cost -% other)) }
+inline fn difference(cost: u8, other: u8) -> Int { Int(i8.wrap(cost -% other)) }
 
 // For literals from a group's start, the nearest ends that are 1, 2 and 3 cheaper than the start.
 pub type Exits = [u32; 3]
@@ -26,6 +26,14 @@ pub const lookahead = 2 * lanes
 
 // Only costs that are close together are ever compared, so they're kept modulo 256.
 pub data Costs { low_bytes: List<u8>, exits: List<Exits> }
+
+// Returns where long literals from `at` first end, if they start a shortest stream.
+pub inline fn Costs.long_literals_end(self, at: Size) -> Size? {
+  next = at - at % lanes + lanes
+  saving = Form.long_literals.size + next - at - difference(@low_bytes[at], @low_bytes[next])
+  end = try @exits[next / lanes].get(saving - 1)
+  if end - at <= Form.long_literals.max_length { end } else { none }
+}
 
 pub fn find(blocks: [Block], size: Size) -> Costs {
   padded_size = size.round_up(lanes) + lookahead

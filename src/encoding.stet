@@ -1,89 +1,94 @@
-// Chooses the shortest stream that the matches allow, by dynamic programming.
-//
-// It works back from the end of the program, finding the least that the rest can cost from each
-// position. A form takes the same room whatever its length, so of all the places where a command
-// could end, only the cheapest matters. `Ends` finds it without trying each, so a long match takes
-// hardly more time than a short one.
+// Writes the shortest stream that the matches allow. At each position it takes a command whose size
+// and end's cost add up to the position's cost: the first such form, and then the shortest length.
+import masks
+import cpu/simd512
 import ./commands { Command, Form, min_repeat }
-import ./matches { Found, Match }
+import ./costs { Costs }
+import ./match_table { Block }
+import ./rows { lanes }
 
-// A place where a command could end, and what it costs to go on from there.
-type End { position: u32, cost: u32 }
+// A stream with room after its end, so that a command can be written before its size is known.
+type Writer { bytes: List<u8> = [], size: Size = 0 }
 
-// The places that are cheaper than every nearer one, from the farthest to the nearest. So their
-// costs rise, and the cheapest within a limit is the first that's within it.
-type Ends { stack: List<End> = [] }
-
-// Adds a place that's nearer than all the others.
-fn Ends.add(edit self, end: End) {
-  while @stack.last() is some(nearest) and nearest.cost >= end.cost { _ = @stack.pop() }
-  @stack.push(end)
-}
-
-// The limit mustn't be before the nearest place.
-fn Ends.cheapest_up_to(self, limit: Int) -> End {
-  // Each place has its own position, which bounds how many can be within the limit.
-  nearest = @stack[@stack.size - 1]
-  candidates = @stack.last_items(limit - nearest.position + 1)
-  candidates[candidates.partition_point(end => end.position > limit)]
-}
-
-// The best command to start at a position, and the size of the stream from there on.
-type Choice { cost: u32, length: u32, form: Form }
-
-fn match_for(form: Form, found: Found) -> Match {
-  if form is :near_repeat { found.near } else { found.longest }
-}
-
-// Returns a choice for each position, and then one for the end, which costs nothing.
-fn choose(all: [Found]) -> List<Choice> {
-  var choices = List.filled(all.size + 1, Choice { cost: 0, length: 0, form: :short_literals })
-  var literal_ends = Ends {}, repeat_ends = Ends {}
-  for at in reverse 0..all.size {
-    // Each literal costs a byte. Counting those from position 0 makes an end's cost the same for
-    // every start, so the first `at` of them come off again below.
-    next = u32(at + 1)
-    literal_ends.add(End { position: next, cost: choices[next].cost + next })
-    if choices.get(at + min_repeat) is some(rest) {
-      repeat_ends.add(End { position: u32(at + min_repeat), cost: rest.cost })
-    }
-
-    var best = Choice { cost: u32.max_value(), length: 0, form: :short_literals }
-    for form in Form.all {
-      reach = if form.is_literals() { all.size - at } else { Int(match_for(form, all[at]).length) }
-      if reach < form.min_length { continue }
-
-      ends = if form.is_literals() { literal_ends } else { repeat_ends }
-      end = ends.cheapest_up_to(at + min(reach, form.max_length))
-      cost = form.size + end.cost - if form.is_literals() { at } else { 0 }
-      if cost < best.cost {
-        best = Choice { cost: u32(cost), length: u32(end.position - at), form }
-      }
-    }
-
-    choices[at] = best
+pub fn cheapest(program: [u8], blocks: [Block]) -> List<u8> {
+  least = costs.find(blocks, program.size)
+  var writer = Writer {}, at: Size = 0
+  for block in blocks {
+    at = writer.write_commands(program, block, least, at, block.end)
   }
 
-  choices
+  writer.bytes.truncate(writer.size)
+  writer.bytes
 }
 
-// Returns the packed stream. `all` has the matches at each position of the program.
-pub fn cheapest(program: [u8], all: [Found]) -> List<u8> {
-  require all.size == program.size
-
-  choices = choose(all)
-  var stream = List<u8>(), at = 0
-  while at < program.size {
-    Choice { form, length, .. } = choices[at]
-    if form.is_literals() {
-      Command { form, length }.write(edit stream)
-      stream.extend(program[at..at + length])
+// Writes the commands that start in `from..to`, which is in the block, and returns where they end.
+simd fn Writer.write_commands(
+  edit self,
+  program: [u8],
+  block: Block,
+  least: Costs,
+  from: Size,
+  to: Size,
+) -> Size {
+  simd512.enable()
+  var at = from
+  while at < to {
+    if @bytes.size < @size + 2 * lanes { @bytes.grow_to(@size + 4096, 0) }
+    edit room = @bytes[@size..][..2 * lanes]
+    ahead = least.low_bytes[at..][..2 * lanes]
+    cost = ahead[0]
+    group = block.group_at(at)
+    lane = at % lanes
+    literals = 1 + masks.bitmask_x64(k => ahead[1 + k] +% u8(k + 2) == cost).trailing_zeros()
+    near = repeat_length(ahead, :near_repeat)
+    far = repeat_length(ahead, :far_repeat)
+    if literals <= Form.short_literals.max_length and at + lanes <= program.size {
+      room[0] = u8(literals - 1)
+      rows.store(edit room, 1, rows.load(program, at))
+      @size += 1 + literals
+      at += literals
+    } else if literals <= Form.short_literals.max_length {
+      at += @write(Command { form: :short_literals, length: literals }, program[at..])
+    } else if least.long_literals_end(at) is some(end) {
+      at += @write(Command { form: :long_literals, length: end - at }, program[at..])
+    } else if near
+        <= min(block.end_offset(group.near(), lane) - lane, Form.near_repeat.max_length) {
+      distance = block.distance(group.near(), lane)
+      room.store_le64(0, Command { form: :near_repeat, length: near, distance }.bits())
+      @size += Form.near_repeat.size
+      at += near
+    } else if far
+        <= min(block.end_offset(group.longest(), lane) - lane, Form.far_repeat.max_length) {
+      distance = block.distance(group.longest(), lane)
+      room.store_le64(0, Command { form: :far_repeat, length: far, distance }.bits())
+      @size += Form.far_repeat.size
+      at += far
     } else {
-      Command { form, length, distance: match_for(form, all[at]).distance }.write(edit stream)
+      distance = block.distance(group.longest(), lane)
+      length = least.low_bytes[at..].find_or_end(cost -% u8(Form.long_repeat.size))
+      at += @write(Command { form: :long_repeat, length, distance }, program[at..])
     }
-
-    at += length
   }
 
-  stream
+  at
+}
+
+// The shortest repeat that would end at the right cost, or one that's too long for the form.
+inline fn repeat_length(ahead: [u8], form: Form) -> Size {
+  require ahead.size >= min_repeat + lanes
+
+  rest = ahead[0] -% u8(form.size)
+  min_repeat + masks.bitmask_x64(k => ahead[min_repeat + k] == rest).trailing_zeros()
+}
+
+// Writes any command, with the literals that it takes from `rest`, and returns its length.
+fn Writer.write(edit self, command: Command, rest: [u8]) -> Size {
+  @bytes.grow_to(@size + command.packed_size() + 8, 0)
+  @bytes.store_le64(@size, command.bits())
+  if command.form.is_literals() {
+    @bytes[@size + command.form.size..][..command.length].copy_from(rest[..command.length])
+  }
+
+  @size += command.packed_size()
+  command.length
 }

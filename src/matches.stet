@@ -1,5 +1,7 @@
 // Finds where each position of a program repeats earlier bytes, by hash chains.
 import ./commands { Form, min_repeat, window_size }
+import ./match_table { Block, Track }
+import ./rows { lanes }
 
 // How many earlier positions are tried for each position.
 const search_depth = 128
@@ -100,4 +102,33 @@ fn shared_length(earlier: [u8], wanted: [u8]) -> Size {
 
   while length < wanted.size and earlier[length] == wanted[length] { length += 1 }
   length
+}
+
+// Puts the matches in the table that the fast encoder reads.
+pub fn as_blocks(all: [Found], block_size: Size) -> List<Block> {
+  List.filled_by(all.size.ceil_div(block_size), index => {
+    var block = Block(index * block_size, min((index + 1) * block_size, all.size))
+    for start in block.start..block.end by lanes {
+      group = all[start..].first_items(lanes)
+      (near, _) = add_track(edit block, start, group.map(found => found.near))
+      (longest, reach) = add_track(edit block, start, group.map(found => found.longest))
+      block.set_group(start, near, longest, reach)
+    }
+
+    block
+  })
+}
+
+// Also returns where the last match ends.
+fn add_track(edit block: Block, start: Size, matches: [Match]) -> (Track, Size) {
+  var changes: u64 = 1, ends = [u8(0); lanes], reach: Size = 0
+  for lane, found in matches {
+    if found.length > 0 and start + lane + found.length > reach {
+      reach = start + lane + found.length
+      changes |= u64(1) << lane
+      ends[lane] = match_table.end_offset(reach, start)
+    }
+  }
+
+  (block.add_track(changes, ends, lane => max(matches[lane].distance, 1)), reach)
 }

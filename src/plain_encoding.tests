@@ -7,7 +7,7 @@
 import ./commands { Command, Form, min_repeat }
 import ./plain_machine
 import ./plain_matches { Found, Match }
-import ./samples { Piece }
+import ./samples { Piece, bytes_of }
 
 // A place where a command could end, and what it costs to go on from there.
 type End { position: u32, cost: u32 }
@@ -80,10 +80,10 @@ pub fn cheapest(program: [u8], all: [Found]) -> List<u8> {
   while at < program.size {
     Choice { form, length, .. } = choices[at]
     if form.is_literals() {
-      Command { form, length }.write(edit stream)
+      stream.extend(bytes_of(Command { form, length }))
       stream.extend(program[at..at + length])
     } else {
-      Command { form, length, distance: match_for(form, all[at]).distance }.write(edit stream)
+      stream.extend(bytes_of(Command { form, length, distance: match_for(form, all[at]).distance }))
     }
 
     at += length

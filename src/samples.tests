@@ -2,6 +2,10 @@
 import random
 import ./commands { Command, Form }
 
+pub fn bytes_of(command: Command) -> List<u8> {
+  copy command.bits().le_bytes()[..command.form.size]
+}
+
 // The makings of one command. Its numbers are folded into the ranges that are valid where it lands.
 pub data Step { form: Form, length: u8, distance: u8 }
 
@@ -12,11 +16,11 @@ pub fn stream(steps: [Step]) -> (List<u8>, Size) {
     form = step.form
     length = form.min_length + Int(step.length) % (form.max_length - form.min_length + 1)
     if form.is_literals() {
-      Command { form, length }.write(edit bytes)
+      bytes.extend(bytes_of(Command { form, length }))
       bytes.extend(rng.bytes(length))
       size += length
     } else if size > 0 {
-      Command { form, length, distance: 1 + Int(step.distance) % size }.write(edit bytes)
+      bytes.extend(bytes_of(Command { form, length, distance: 1 + Int(step.distance) % size }))
       size += length
     }
   }
