@@ -3,8 +3,7 @@ import ./samples { Piece, Section }
 import ./matches
 
 fn expect_plain_stream(program: [u8]) {
-  expect cheapest(program, matches.as_blocks(matches.find(program), 1 << 17))
-    == plain_encoding.encode(program)
+  expect cheapest(program, matches.find(program)) == plain_encoding.encode(program)
 }
 
 test "writes the plain stream for the cases that were worked by hand" {

@@ -1,6 +1,7 @@
 // Holds two matches for each position of a program: the longest, and the longest that's near enough
 // for the cheapest form. Most positions only have what's left of the previous one's match, which
 // has the same end and distance, so just the changes are stored. Ends never move back.
+import masks
 import ./rows { Lane, Row, lanes }
 
 // The bytes up to `end` equal those `distance` back. With fewer than three left, it's no match.
@@ -58,27 +59,29 @@ pub inline fn Block.set_group(edit self, start: Size, near: Track, longest: Trac
   }
 }
 
-// Adds a track that has a new match in each lane of `changes`, which has to include the first.
+// Adds a track with a new match in each lane of `changes`. Before those it has the inherited one.
 pub inline fn Block.add_track(
   edit self,
+  inherited_distance: Size,
   changes: u64,
   ends: Row,
   distance: fn(Lane) -> Size,
 ) -> Track {
-  first = @entry_count
-  if @ends.size < first + 2 * lanes { @grow() }
-  edit new_ends = @ends[first..first + lanes]
-  edit new_distances = @distances_less_one[first..first + lanes]
+  track = Track { changes: changes | 1, first: @entry_count }
+  if @ends.size < track.first + 2 * lanes { @grow() }
+  edit new_ends = @ends[track.first..][..lanes]
+  edit new_distances = @distances_less_one[track.first..][..lanes]
+  (new_ends[0], new_distances[0]) = (ends[0], u16(inherited_distance - 1))
+
   var left = changes
-  for entry in 0..changes.count_ones() {
+  for entry in Int(~changes & 1)..track.changes.count_ones() {
     lane = left.trailing_zeros()
-    new_ends[entry] = ends[lane]
-    new_distances[entry] = u16(distance(lane) - 1)
-    left &= left - 1
+    (new_ends[entry], new_distances[entry]) = (ends[lane], u16(distance(lane) - 1))
+    left = masks.clear_first_set_bit(left)
   }
 
-  @entry_count += changes.count_ones()
-  Track { changes, first }
+  @entry_count += track.changes.count_ones()
+  track
 }
 
 fn Block.grow(edit self) {

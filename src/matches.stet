@@ -1,134 +1,18 @@
-// Finds where each position of a program repeats earlier bytes, by hash chains.
-import ./commands { Form, min_repeat, window_size }
-import ./match_table { Block, Track }
-import ./rows { lanes }
+// Finds where each position of a program repeats earlier bytes.
+import ./match_table { Block }
+import ./search { Carried }
 
-// How many earlier positions are tried for each position.
-const search_depth = 128
+// A block's chains, with those of the window before it, should fit a core's own cache.
+pub const best_block_size = 1 << 17
 
-// While this much is left of an earlier position's match, it's used with no search. So a long
-// stretch of repetitive input isn't compared again at each position, which would be quadratic.
-const long_enough = 96
-
-const hash_bits = 16
-const no_position = u32.max_value()
-
-// The next `length` bytes equal those `distance` bytes back. A length of 0 means no match.
-pub data Match { length: u32 = 0, distance: u32 = 0 }
-
-// The best matches at one position. `near` is the longest that the cheapest form can reach. Any
-// prefix of a match is a match too, so these two stand for all that the search saw.
-pub data Found { near: Match = Match {}, longest: Match = Match {} }
-
-// Returns what's left of the match one byte later.
-fn Match.advanced(self) -> Match {
-  if @length > min_repeat { Match { ..self, length: @length - 1 } } else { Match {} }
-}
-
-// Links each position in the window to the previous one whose first three bytes have the same hash.
-type Chains {
-  latest: List<u32> = List.filled(1 << hash_bits, no_position),
-  previous: List<u32> = List.filled(window_size, no_position),
-}
-
-fn hash(program: [u8], at: Size) -> u32 {
-  bytes = u32(program.load_le16(at)) | (u32(program[at + 2]) << 16)
-  (bytes *% 0x9e37_79b1) >> (32 - hash_bits)
-}
-
-// Returns the matches at each position.
-pub fn find(program: [u8]) -> List<Found> {
-  require program.size < no_position
-
-  var all = List.filled(program.size, Found {}), chains = Chains {}, found = Found {}
-  for at in 0..=program.size - min_repeat {
-    slot = hash(program, at)
-    found = Found { near: found.near.advanced(), longest: found.longest.advanced() }
-    if found.longest.length < long_enough {
-      found = chains.search(program, at, chains.latest[slot], found)
-    }
-
-    all[at] = found
-    chains.previous[at % window_size] = chains.latest[slot]
-    chains.latest[slot] = u32(at)
-  }
-
-  all
-}
-
-// Follows the chain that starts at `first`, nearest position first, to improve on `known`.
-fn Chains.search(self, program: [u8], at: Size, first: u32, known: Found) -> Found {
-  previous = @previous[..window_size]
-  wanted = program[at..]
-  var found = known, candidate = first
-  for _ in 0..search_depth {
-    if candidate == no_position or at - candidate > window_size { break }
-    distance = u32(at - candidate)
-    is_near = distance <= Form.near_repeat.max_distance
-    to_beat = max(if is_near { found.near.length } else { found.longest.length }, min_repeat - 1)
-    if to_beat >= wanted.size { break }
-
-    earlier = program[candidate..]
-    if could_be_longer(earlier, wanted, to_beat) {
-      length = u32(shared_length(earlier, wanted))
-      if length > to_beat {
-        if is_near { found.near = Match { length, distance } }
-        if length > found.longest.length { found.longest = Match { length, distance } }
-      }
-    }
-
-    candidate = previous[candidate % window_size]
-  }
-
-  found
-}
-
-// Rules out most candidates in one step, by the last few bytes that a longer match would need.
-fn could_be_longer(earlier: [u8], wanted: [u8], length: Size) -> Bool {
-  if length < 3 { return earlier[length] == wanted[length] }
-  earlier.load_le32(length - 3) == wanted.load_le32(length - 3)
-}
-
-// Returns how many bytes at the start of the two are equal, comparing eight at a time.
-fn shared_length(earlier: [u8], wanted: [u8]) -> Size {
-  require wanted.size <= earlier.size
-
-  var length: Size = 0
-  while length + 8 <= wanted.size {
-    difference = earlier.load_le64(length) ^ wanted.load_le64(length)
-    if difference != 0 { return length + difference.trailing_zeros() / 8 }
-    length += 8
-  }
-
-  while length < wanted.size and earlier[length] == wanted[length] { length += 1 }
-  length
-}
-
-// Puts the matches in the table that the fast encoder reads.
-pub fn as_blocks(all: [Found], block_size: Size) -> List<Block> {
-  List.filled_by(all.size.ceil_div(block_size), index => {
-    var block = Block(index * block_size, min((index + 1) * block_size, all.size))
-    for start in block.start..block.end by lanes {
-      group = all[start..].first_items(lanes)
-      (near, _) = add_track(edit block, start, group.map(found => found.near))
-      (longest, reach) = add_track(edit block, start, group.map(found => found.longest))
-      block.set_group(start, near, longest, reach)
-    }
-
+// The matches don't depend on `block_size`, which has to be a multiple of 64.
+pub fn find(program: [u8], block_size: Size = best_block_size) -> List<Block> {
+  var carried = Carried {}
+  List.filled_by(program.size.ceil_div(block_size), index => {
+    (start, end) = (index * block_size, min((index + 1) * block_size, program.size))
+    var block = Block(start, end)
+    carried =
+      search.fill(edit block, program, search.chains_for(program, start, end), start, end, carried)
     block
   })
-}
-
-// Also returns where the last match ends.
-fn add_track(edit block: Block, start: Size, matches: [Match]) -> (Track, Size) {
-  var changes: u64 = 1, ends = [u8(0); lanes], reach: Size = 0
-  for lane, found in matches {
-    if found.length > 0 and start + lane + found.length > reach {
-      reach = start + lane + found.length
-      changes |= u64(1) << lane
-      ends[lane] = match_table.end_offset(reach, start)
-    }
-  }
-
-  (block.add_track(changes, ends, lane => max(matches[lane].distance, 1)), reach)
 }

@@ -26,7 +26,7 @@ pub fn pack(program: [u8]) -> List<u8> fails Refusal {
 
   if program.size > max_program_size { fail :too_large }
 
-  stream = encoding.cheapest(program, matches.as_blocks(matches.find(program), 1 << 17))
+  stream = encoding.cheapest(program, matches.find(program))
   margin = in_place.smallest_margin(stream) catch _ { panic("the new stream is malformed") }
   header = Header {
     stream_size: u32(stream.size),

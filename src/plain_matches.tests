@@ -123,7 +123,7 @@ pub fn as_blocks(all: [Found], block_size: Size) -> List<Block> {
 
 // Also returns where the last match ends.
 fn add_track(edit block: Block, start: Size, matches: [Match]) -> (Track, Size) {
-  var changes: u64 = 1, ends = [u8(0); lanes], reach: Size = 0
+  var changes: u64 = 0, ends = [u8(0); lanes], reach: Size = 0
   for lane, found in matches {
     if found.length > 0 and start + lane + found.length > reach {
       reach = start + lane + found.length
@@ -132,7 +132,7 @@ fn add_track(edit block: Block, start: Size, matches: [Match]) -> (Track, Size) 
     }
   }
 
-  (block.add_track(changes, ends, lane => max(matches[lane].distance, 1)), reach)
+  (block.add_track(1, changes, ends, lane => matches[lane].distance), reach)
 }
 
 // Compares one byte at a time.

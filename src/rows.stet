@@ -45,3 +45,10 @@ expect running([1; lanes], 0, (a, b) => a + b)[..] == List.filled_by(lanes, k =>
 
 // The mask of this lane and those before it.
 pub inline fn up_to(lane: Lane) -> u64 { u64.max_value() >> (lanes - 1 - lane) }
+
+// The mask of the lanes from this one on. It may be before the first lane, or after the last.
+pub inline fn from(lane: Int) -> u64 {
+  if lane >= lanes { 0 } else { u64.max_value() <<% max(lane, 0) }
+}
+
+expect from(-5) == u64.max_value() and from(63) == 1 << 63 and from(64) == 0 and up_to(2) == 7

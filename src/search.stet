@@ -1,0 +1,230 @@
+// Searches the hash chains for each position's matches, 64 positions at a time.
+//
+// A position keeps what's left of the previous one's match, unless a candidate is longer. Then it
+// takes the nearest of the longest.
+import masks
+import cpu/simd512
+import ./chains { Chains, search_depth }
+import ./commands { Form, min_repeat, window_size }
+import ./match_table { Block, Match, Track, end_offset }
+import ./rows { Lane, Row, lanes }
+
+// While this much is left of an earlier position's match, it's used with no search. So a long
+// stretch of repetitive input isn't compared again at each position, which would be quadratic.
+const long_enough = 96
+
+const near_window = Form.near_repeat.max_distance
+
+// With less of a match left than this, `next_chance` costs more than the searches that it spares.
+const worth_skipping = 8
+
+// The matches that a position inherits.
+pub data Carried { near: Match = Match {}, longest: Match = Match {} }
+
+// The search for one kind of match. It can't be beaten before `chance`, which was worked out when
+// the match ended at `chance_end`. The rows have the ends of this group's new matches, and how many
+// steps along their chains they were found.
+type Best {
+  end: Size,
+  chance: Size = 0,
+  chance_end: Size = 0,
+  ends: Row = [0; lanes],
+  steps: Row = [0; lanes],
+}
+
+// The chains that a search of `from..to` needs.
+pub fn chains_for(program: [u8], from: Size, to: Size) -> Chains {
+  Chains(program, from, to + long_enough)
+}
+
+// Sets the block's groups for the positions `from..to`, and returns what `to` inherits.
+pub simd fn fill(
+  edit block: Block,
+  program: [u8],
+  chains: Chains,
+  from: Size,
+  to: Size,
+  inherited: Carried,
+) -> Carried {
+  simd512.enable()
+  var carried = inherited
+  var near = Best { end: carried.near.end }, longest = Best { end: carried.longest.end }
+  for start in from..to by lanes {
+    (near.ends, longest.ends) = ([0; lanes], [0; lanes])
+    var pending = ~rows.from(program.size - min_repeat + 1 - start)
+    loop {
+      resume = max(longest.end - long_enough + 1, min(near.chance, longest.chance))
+      pending &= rows.from(resume - start)
+      if pending == 0 { break }
+      lane = masks.first_set_bit(pending)
+      pending = masks.clear_first_set_bit(pending)
+
+      at = start + lane
+      if longest.is_due(program, chains, at, window_size) {
+        search(edit near, edit longest, program, chains, at, window_size)
+      } else if near.end == longest.end {
+        near.chance = longest.chance
+      } else if near.is_due(program, chains, at, near_window) {
+        search(edit near, edit longest, program, chains, at, near_window)
+      }
+    }
+
+    near_track = near.record(edit block, chains, start, edit carried.near)
+    longest_track = longest.record(edit block, chains, start, edit carried.longest)
+    block.set_group(start, near_track, longest_track, longest.end)
+  }
+
+  carried
+}
+
+// Whether a search at this position might beat the match.
+inline fn Best.is_due(edit self, program: [u8], chains: Chains, at: Size, window: Size) -> Bool {
+  if at >= @chance and @chance_end != @end and @end - at >= worth_skipping {
+    (@chance, @chance_end) = (next_chance(program, chains, at, @end, window), @end)
+  }
+
+  at >= @chance
+}
+
+// Returns a position before which nothing from `at` on has a match that goes past `end`. Such a
+// match would repeat the three bytes that finish with the one at `end`, so it's on their chain,
+// which is usually short, as that byte is what broke the pattern.
+inline fn next_chance(program: [u8], chains: Chains, at: Size, end: Size, window: Size) -> Size {
+  if end == program.size { return end }
+  place = chains.place(end - 2)
+  if chains.distance(place, search_depth) <= window { return at }
+
+  // A position that's too deep for one candidate is too deep for those after it.
+  var chance: Size = end - 1, tried_from: Size = end - 1
+  for steps in 1..search_depth {
+    distance = chains.distance(place, steps)
+    if distance > window or tried_from == at { break }
+
+    first = end + 1 - shared_before(program, end + 1, distance, end + 1 - max(at, distance))
+    for position in first..tried_from {
+      if chains.distance(chains.place(position), search_depth) >= distance {
+        chance = position
+        break
+      }
+    }
+
+    tried_from = min(tried_from, first)
+  }
+
+  chance
+}
+
+// Follows the position's chain, nearest candidate first.
+inline fn search(
+  edit near: Best,
+  edit longest: Best,
+  program: [u8],
+  chains: Chains,
+  at: Size,
+  window: Size,
+) {
+  chain = chains.entries[chains.place(at) - search_depth..][..search_depth + 1]
+  steps = near.improve(program, chain, at, 1, near_window)
+  if near.end > longest.end {
+    lane = at % lanes
+    (longest.end, longest.ends[lane], longest.steps[lane]) =
+      (near.end, near.ends[lane], near.steps[lane])
+  }
+
+  _ = longest.improve(program, chain, at, steps, window)
+}
+
+// Tries the candidates from `first_steps` on, and returns the first that's beyond the window.
+inline fn Best.improve(
+  edit self,
+  program: [u8],
+  chain: [u32],
+  at: Size,
+  first_steps: Size,
+  window: Size,
+) -> Size {
+  require chain.size == search_depth + 1
+
+  var steps = first_steps, to_pass = max(@end, at + min_repeat - 1)
+  while steps <= search_depth and to_pass < program.size {
+    distance = chain[search_depth] -% chain[search_depth - steps]
+    if distance > window { break }
+
+    if could_pass(program, at, to_pass, distance) {
+      end = match_end(program, at, distance)
+      if end > to_pass {
+        (@end, to_pass) = (end, end)
+        @ends[at % lanes] = end_offset(end, at - at % lanes)
+        @steps[at % lanes] = u8(steps)
+      }
+    }
+
+    steps += 1
+  }
+
+  steps
+}
+
+// Rules out most candidates in one step, by the last few bytes that a longer match would need.
+inline fn could_pass(program: [u8], at: Size, end: Size, distance: Size) -> Bool {
+  if end - at < 3 { return program[end - distance] == program[end] }
+  program.load_le32(end - 3 - distance) == program.load_le32(end - 3)
+}
+
+// Returns the first position from `at` on whose byte differs from the one `distance` back.
+pub inline fn match_end(program: [u8], at: Size, distance: Size) -> Size {
+  var end = at
+  while end + 32 <= program.size {
+    (earlier, wanted) = (program[end - distance..][..32], program[end..][..32])
+    different = masks.bitmask_x32(k => earlier[k] != wanted[k])
+    if different != 0 { return end + different.trailing_zeros() }
+    end += 32
+  }
+
+  while end < program.size and program[end - distance] == program[end] { end += 1 }
+  end
+}
+
+// Returns how many of the `limit` bytes before `end` equal those `distance` back, counting back.
+inline fn shared_before(program: [u8], end: Size, distance: Size, limit: Size) -> Size {
+  var length: Size = 0
+  while length < limit and end - length - distance >= 32 {
+    (earlier, wanted) =
+      (program[end - length - 32 - distance..][..32], program[end - length - 32..][..32])
+    different = masks.bitmask_x32(k => earlier[k] != wanted[k])
+    if different != 0 { return min(length + different.leading_zeros(), limit) }
+    length += 32
+  }
+
+  while length < limit and program[end - length - 1 - distance] == program[end - length - 1] {
+    length += 1
+  }
+
+  min(length, limit)
+}
+
+// Adds the group's track to the block, and moves `carried` on to the next group.
+inline fn Best.record(
+  edit self,
+  edit block: Block,
+  chains: Chains,
+  start: Size,
+  edit carried: Match,
+) -> Track {
+  inherited = end_offset(carried.end, start)
+  var ends = rows.running(@ends, 0, (a, b) => max(a, b))
+  for k in 0..lanes { ends[k] = max(ends[k], inherited) }
+  before = rows.shifted(ends, 1, inherited)
+  changes = masks.bitmask_x64(k => ends[k] != before[k])
+
+  places = chains.places[start - chains.from..][..lanes]
+  track = block.add_track(
+    carried.distance,
+    changes,
+    ends,
+    lane => chains.distance(places[lane], @steps[lane]),
+  )
+  @end = max(@end, start + ends[lanes - 1])
+  carried = Match { end: @end, distance: block.distance(track, lanes - 1) }
+  track
+}
