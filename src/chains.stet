@@ -9,6 +9,7 @@ import ./rows { lanes }
 pub const search_depth = 128
 
 const hash_bits = 16
+const hash_multiplier: u32 = 0x9e37_79b1
 
 // An entry's low bits are its position, less `base`. The rest count the chains, modulo 8,192. So
 // the difference of two entries that are close is their distance if they're in one chain, and is
@@ -17,8 +18,10 @@ const offset_bits = 19
 const next_chain: u32 = 1 << offset_bits
 pub const offset_mask: u32 = next_chain - 1
 
-// `entries` begins with `search_depth` that are in no chain, and ends with a row of them. `places`
-// says where each position from `from` on is in it.
+pub const end_padding = search_depth + lanes
+
+// `entries` begins with `search_depth` that are in no chain, and ends with `end_padding` more.
+// `places` says where each position from `from` on is in it.
 pub data Chains { base: Size, from: Size, entries: List<u32>, places: List<u32> }
 
 // Has the positions `from..to` where three bytes are left, and the window before them.
@@ -44,7 +47,8 @@ pub simd fn Chains.new(program: [u8], from: Size, to: Size) -> Chains {
     (count, cursor) = (cursor, cursor +% (count +% min(count, 1) * next_chain))
   }
 
-  var entries = List.filled(search_depth + end - base + lanes, u32(0))
+  var entries = List.filled(search_depth + end - base + end_padding, u32(0))
+  entries.last_items(end_padding).fill(cursor & ~offset_mask)
   var places = List.filled(to - from + lanes, u32(0))
   spread(program, base, base, min(from, end), edit cursors, edit entries, (_, _) => {})
   edit new_places = places[..]
@@ -89,7 +93,7 @@ inline fn spread(
 }
 
 inline fn hash_of(bytes: u32) -> u16 {
-  u16(((bytes & 0xff_ffff) *% 0x9e37_79b1) >> (32 - hash_bits))
+  u16(((bytes & 0xff_ffff) *% hash_multiplier) >> (32 - hash_bits))
 }
 
 inline fn hash_at(program: [u8], at: Size) -> u16 {

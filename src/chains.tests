@@ -22,3 +22,11 @@ test "the entry before a position's is the last position with its hash" (
     latest[hash] = at
   }
 }
+
+// The sweep relies on this.
+test "changing just the first of three bytes always changes their hash" {
+  for change in 1..=255 {
+    hash_change = (u32(change) *% hash_multiplier) >> (32 - hash_bits)
+    expect 0 < hash_change < 0xffff  // A carry may add 1.
+  }
+}

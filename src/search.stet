@@ -8,6 +8,7 @@ import ./chains { Chains, search_depth }
 import ./commands { Form, min_repeat, window_size }
 import ./match_table { Block, Match, Track, end_offset }
 import ./rows { Lane, Row, lanes }
+import ./sweep
 
 // While this much is left of an earlier position's match, it's used with no search. So a long
 // stretch of repetitive input isn't compared again at each position, which would be quadratic.
@@ -17,6 +18,12 @@ const near_window = Form.near_repeat.max_distance
 
 // With less of a match left than this, `next_chance` costs more than the searches that it spares.
 const worth_skipping = 8
+
+// Repetitive data needs so few searches that a sweep would be wasted, so that waits until they have
+// fallen behind it. Work is counted in candidates: for starting a search, and for sweeping a group.
+const search_work = 10
+const sweep_work = 8 * lanes
+const work_before_sweeping = 8000
 
 // The matches that a position inherits.
 pub data Carried { near: Match = Match {}, longest: Match = Match {} }
@@ -49,24 +56,37 @@ pub simd fn fill(
   simd512.enable()
   var carried = inherited
   var near = Best { end: carried.near.end }, longest = Best { end: carried.longest.end }
+  var swept = List<u32>(), excess_work: Size = 0
   for start in from..to by lanes {
-    (near.ends, longest.ends) = ([0; lanes], [0; lanes])
-    var pending = ~rows.from(program.size - min_repeat + 1 - start)
-    loop {
-      resume = max(longest.end - long_enough + 1, min(near.chance, longest.chance))
-      pending &= rows.from(resume - start)
-      if pending == 0 { break }
-      lane = masks.first_set_bit(pending)
-      pending = masks.clear_first_set_bit(pending)
+    has_keys = start + lanes + sweep.limit <= program.size
+    if excess_work > work_before_sweeping and swept.is_empty() and has_keys {
+      swept = sweep.run(program, chains, start)
+    }
 
-      at = start + lane
-      if longest.is_due(program, chains, at, window_size) {
-        search(edit near, edit longest, program, chains, at, window_size)
-      } else if near.end == longest.end {
-        near.chance = longest.chance
-      } else if near.is_due(program, chains, at, near_window) {
-        search(edit near, edit longest, program, chains, at, near_window)
-      }
+    if swept.is_empty() or not has_keys or longest.end >= start + lanes + long_enough {
+      (near.ends, longest.ends) = ([0; lanes], [0; lanes])
+      all = ~rows.from(program.size - min_repeat + 1 - start)
+      work =
+        search_lanes(edit near, edit longest, program, chains, start, all, all, min_repeat, _ => 1)
+      excess_work = max(excess_work + work - sweep_work, 0)
+    } else {
+      (short_near, short_longest) =
+        sweep.matches_at(swept, chains.places[start - chains.from..][..lanes])
+      near_lanes = near.start_from(short_near)
+      far_lanes = longest.start_from(short_longest)
+      links = swept[..]
+      _ = search_lanes(
+        edit near,
+        edit longest,
+        program,
+        chains,
+        start,
+        near_lanes,
+        far_lanes,
+        sweep.limit,
+        place => sweep.link(links[place]),
+      )
+      near.drop_unsearched(longest.inherited_ends(end_offset(carried.longest.end, start)))
     }
 
     near_track = near.record(edit block, chains, start, edit carried.near)
@@ -75,6 +95,72 @@ pub simd fn fill(
   }
 
   carried
+}
+
+// Takes the sweep's matches, and returns the lanes where it reached its limit.
+inline fn Best.start_from(edit self, short: sweep.Matches) -> u64 {
+  for k in 0..lanes {
+    length = short.lengths[k]
+    @ends[k] = if 0 < length < sweep.limit { u8(k) +% length } else { 0 }
+  }
+
+  @steps = short.steps
+  masks.bitmask_x64(k => short.lengths[k] == sweep.limit)
+}
+
+// Returns the end of the match that each lane inherits.
+inline fn Best.inherited_ends(self, first: u8) -> Row {
+  rows.running(rows.shifted(@ends, 1, first), 0, (a, b) => max(a, b))
+}
+
+// The sweep looks at every position, even where a match is `long_enough`.
+inline fn Best.drop_unsearched(edit self, longest_ends: Row) {
+  for k in 0..lanes {
+    @ends[k] = if longest_ends[k] < u8(k + long_enough) { @ends[k] } else { 0 }
+  }
+}
+
+// Searches the given lanes for matches of `shortest` bytes or more, and returns the work that it
+// did. `link` gives the steps from a place to the next candidate.
+inline fn search_lanes(
+  edit near: Best,
+  edit longest: Best,
+  program: [u8],
+  chains: Chains,
+  start: Size,
+  near_lanes: u64,
+  far_lanes: u64,
+  shortest: Size,
+  link: fn(Size) -> Size,
+) -> Size {
+  var pending = far_lanes, work: Size = 0
+  while pending != 0 {
+    resume = max(longest.end - long_enough + 1, min(near.chance, longest.chance))
+    pending &= rows.from(resume - start) & (near_lanes | rows.from(longest.chance - start))
+    if pending == 0 { break }
+    lane = masks.first_set_bit(pending)
+    pending = masks.clear_first_set_bit(pending)
+
+    at = start + lane
+    is_far_due = longest.is_due(program, chains, at, window_size)
+    if not is_far_due and near.end == longest.end { near.chance = longest.chance }
+    if not is_far_due and not near.is_due(program, chains, at, near_window) { continue }
+
+    var steps =
+      near.improve(program, chains, at, link(chains.place(at)), near_window, shortest, link)
+    if near.end > longest.end {
+      longest.end = near.end
+      (longest.ends[lane], longest.steps[lane]) = (near.ends[lane], near.steps[lane])
+    }
+
+    if is_far_due {
+      steps = longest.improve(program, chains, at, steps, window_size, shortest, link)
+    }
+
+    work += search_work + steps
+  }
+
+  work
 }
 
 // Whether a search at this position might beat the match.
@@ -114,38 +200,20 @@ inline fn next_chance(program: [u8], chains: Chains, at: Size, end: Size, window
   chance
 }
 
-// Follows the position's chain, nearest candidate first.
-inline fn search(
-  edit near: Best,
-  edit longest: Best,
-  program: [u8],
-  chains: Chains,
-  at: Size,
-  window: Size,
-) {
-  chain = chains.entries[chains.place(at) - search_depth..][..search_depth + 1]
-  steps = near.improve(program, chain, at, 1, near_window)
-  if near.end > longest.end {
-    lane = at % lanes
-    (longest.end, longest.ends[lane], longest.steps[lane]) =
-      (near.end, near.ends[lane], near.steps[lane])
-  }
-
-  _ = longest.improve(program, chain, at, steps, window)
-}
-
 // Tries the candidates from `first_steps` on, and returns the first that's beyond the window.
 inline fn Best.improve(
   edit self,
   program: [u8],
-  chain: [u32],
+  chains: Chains,
   at: Size,
   first_steps: Size,
   window: Size,
+  shortest: Size,
+  link: fn(Size) -> Size,
 ) -> Size {
-  require chain.size == search_depth + 1
-
-  var steps = first_steps, to_pass = max(@end, at + min_repeat - 1)
+  place = chains.place(at)
+  chain = chains.entries[place - search_depth..][..search_depth + 1]
+  var steps = first_steps, to_pass = max(@end, at + shortest - 1)
   while steps <= search_depth and to_pass < program.size {
     distance = chain[search_depth] -% chain[search_depth - steps]
     if distance > window { break }
@@ -159,7 +227,7 @@ inline fn Best.improve(
       }
     }
 
-    steps += 1
+    steps += link(place - steps)
   }
 
   steps
@@ -211,10 +279,9 @@ inline fn Best.record(
   start: Size,
   edit carried: Match,
 ) -> Track {
-  inherited = end_offset(carried.end, start)
-  var ends = rows.running(@ends, 0, (a, b) => max(a, b))
-  for k in 0..lanes { ends[k] = max(ends[k], inherited) }
-  before = rows.shifted(ends, 1, inherited)
+  before = @inherited_ends(end_offset(carried.end, start))
+  var ends = [u8(0); lanes]
+  for k in 0..lanes { ends[k] = max(@ends[k], before[k]) }
   changes = masks.bitmask_x64(k => ends[k] != before[k])
 
   places = chains.places[start - chains.from..][..lanes]
