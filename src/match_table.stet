@@ -2,10 +2,11 @@
 // for the cheapest form. Most positions only have what's left of the previous one's match, which
 // has the same end and distance, so just the changes are stored. Ends never move back.
 import masks
+import ./commands { min_repeat }
 import ./rows { Lane, Row, lanes }
 
-// The bytes up to `end` equal those `distance` back. With fewer than three left, it's no match.
-pub data Match { end: Size = 0, distance: Size = 1 }
+// The distances of the matches that a position inherits. Their ends follow from the program.
+pub data Carried { near: Size? = none, longest: Size? = none }
 
 // An end is stored as its offset from the start of its group, or as this if that's too large. Then
 // it's the group's `reach`, since nothing replaces a match while it has that far to go.
@@ -97,6 +98,21 @@ pub inline fn Block.end_offset(self, track: Track, lane: Lane) -> u8 { @ends[tra
 
 pub inline fn Block.distance(self, track: Track, lane: Lane) -> Size {
   Int(@distances_less_one[track.entry(lane)]) + 1
+}
+
+// Returns what the group that ends at `end` hands on.
+pub fn Block.carried_past(self, end: Size) -> Carried {
+  if end == @start { return Carried {} }
+  group = @group_at(end - 1)
+  Carried { near: @carried_by(group.near()), longest: @carried_by(group.longest()) }
+}
+
+fn Block.carried_by(self, track: Track) -> Size? {
+  if @end_offset(track, lanes - 1) >= lanes + min_repeat {
+    @distance(track, lanes - 1)
+  } else {
+    none
+  }
 }
 
 // Returns `end_offset` for every lane.

@@ -54,3 +54,9 @@ test "finds the plain matches at the edge of each window" {
     best_block_size,
   )
 }
+
+test "finds the plain matches when one runs on through many blocks" {
+  // A block that starts in the second run guesses a distance of 1, which is wrong until its end.
+  run = concat([samples.noise(100), List.filled(30_000, u8(0))])
+  expect_plain_matches(concat([run, run, "-", List.filled(150_000, u8(7)), run]), 4096)
+}

@@ -6,7 +6,7 @@ import masks
 import cpu/simd512
 import ./chains { Chains, search_depth }
 import ./commands { Form, min_repeat, window_size }
-import ./match_table { Block, Match, Track, end_offset }
+import ./match_table { Block, Carried, Track, end_offset }
 import ./rows { Lane, Row, lanes }
 import ./sweep
 
@@ -25,18 +25,25 @@ const search_work = 10
 const sweep_work = 8 * lanes
 const work_before_sweeping = 8000
 
-// The matches that a position inherits.
-pub data Carried { near: Match = Match {}, longest: Match = Match {} }
+// The bytes up to `end` equal those `distance` back. With fewer than three left, it's no match.
+type Match { end: Size = 0, distance: Size = 1 }
 
 // The search for one kind of match. It can't be beaten before `chance`, which was worked out when
 // the match ended at `chance_end`. The rows have the ends of this group's new matches, and how many
 // steps along their chains they were found.
 type Best {
+  carried: Match,  // what the group inherits
   end: Size,
   chance: Size = 0,
   chance_end: Size = 0,
   ends: Row = [0; lanes],
   steps: Row = [0; lanes],
+}
+
+inline fn Best.new(program: [u8], at: Size, inherited: Size?) -> Best {
+  carried = inherited.map(distance => Match { end: match_end(program, at, distance), distance })
+    else Match {}
+  Best { carried, end: carried.end }
 }
 
 // The chains that a search of `from..to` needs.
@@ -52,10 +59,9 @@ pub simd fn fill(
   from: Size,
   to: Size,
   inherited: Carried,
-) -> Carried {
+) {
   simd512.enable()
-  var carried = inherited
-  var near = Best { end: carried.near.end }, longest = Best { end: carried.longest.end }
+  var near = Best(program, from, inherited.near), longest = Best(program, from, inherited.longest)
   var swept = List<u32>(), excess_work: Size = 0
   for start in from..to by lanes {
     has_keys = start + lanes + sweep.limit <= program.size
@@ -86,15 +92,13 @@ pub simd fn fill(
         sweep.limit,
         place => sweep.link(links[place]),
       )
-      near.drop_unsearched(longest.inherited_ends(end_offset(carried.longest.end, start)))
+      near.drop_unsearched(longest.inherited_ends(start))
     }
 
-    near_track = near.record(edit block, chains, start, edit carried.near)
-    longest_track = longest.record(edit block, chains, start, edit carried.longest)
+    near_track = near.record(edit block, chains, start)
+    longest_track = longest.record(edit block, chains, start)
     block.set_group(start, near_track, longest_track, longest.end)
   }
-
-  carried
 }
 
 // Takes the sweep's matches, and returns the lanes where it reached its limit.
@@ -109,8 +113,8 @@ inline fn Best.start_from(edit self, short: sweep.Matches) -> u64 {
 }
 
 // Returns the end of the match that each lane inherits.
-inline fn Best.inherited_ends(self, first: u8) -> Row {
-  rows.running(rows.shifted(@ends, 1, first), 0, (a, b) => max(a, b))
+inline fn Best.inherited_ends(self, start: Size) -> Row {
+  rows.running(rows.shifted(@ends, 1, end_offset(@carried.end, start)), 0, (a, b) => max(a, b))
 }
 
 // The sweep looks at every position, even where a match is `long_enough`.
@@ -240,7 +244,7 @@ inline fn could_pass(program: [u8], at: Size, end: Size, distance: Size) -> Bool
 }
 
 // Returns the first position from `at` on whose byte differs from the one `distance` back.
-pub inline fn match_end(program: [u8], at: Size, distance: Size) -> Size {
+inline fn match_end(program: [u8], at: Size, distance: Size) -> Size {
   var end = at
   while end + 32 <= program.size {
     (earlier, wanted) = (program[end - distance..][..32], program[end..][..32])
@@ -272,26 +276,20 @@ inline fn shared_before(program: [u8], end: Size, distance: Size, limit: Size) -
 }
 
 // Adds the group's track to the block, and moves `carried` on to the next group.
-inline fn Best.record(
-  edit self,
-  edit block: Block,
-  chains: Chains,
-  start: Size,
-  edit carried: Match,
-) -> Track {
-  before = @inherited_ends(end_offset(carried.end, start))
+inline fn Best.record(edit self, edit block: Block, chains: Chains, start: Size) -> Track {
+  before = @inherited_ends(start)
   var ends = [u8(0); lanes]
   for k in 0..lanes { ends[k] = max(@ends[k], before[k]) }
   changes = masks.bitmask_x64(k => ends[k] != before[k])
 
   places = chains.places[start - chains.from..][..lanes]
   track = block.add_track(
-    carried.distance,
+    @carried.distance,
     changes,
     ends,
     lane => chains.distance(places[lane], @steps[lane]),
   )
   @end = max(@end, start + ends[lanes - 1])
-  carried = Match { end: @end, distance: block.distance(track, lanes - 1) }
+  @carried = Match { end: @end, distance: block.distance(track, lanes - 1) }
   track
 }
