@@ -8,6 +8,7 @@
 // - Count a byte for each literal on the way to a place. Then no place that one command of literals
 //   can reach is more than 3 cheaper than a place before it.
 import masks
+import parallel
 import cpu/simd512
 import ./commands { Form, min_repeat }
 import ./match_table { Block, Group }
@@ -19,10 +20,10 @@ inline fn difference(cost: u8, other: u8) -> Int { Int(i8.wrap(cost -% other)) }
 // For literals from a group's start, the nearest ends that are 1, 2 and 3 cheaper than the start.
 pub type Exits = [u32; 3]
 
-pub const no_exit = u32.max_value()
+const no_exit = u32.max_value()
 
 // Each group's costs depend on this many after it, besides those at the ends of long commands.
-pub const lookahead = 2 * lanes
+const lookahead = 2 * lanes
 
 // Only costs that are close together are ever compared, so they're kept modulo 256.
 pub data Costs { low_bytes: List<u8>, exits: List<Exits> }
@@ -35,21 +36,60 @@ pub inline fn Costs.long_literals_end(self, at: Size) -> Size? {
   if end - at <= Form.long_literals.max_length { end } else { none }
 }
 
+// Each block is first solved by itself, on any core, as if the program ended with it.
 pub fn find(blocks: [Block], size: Size) -> Costs {
   padded_size = size.round_up(lanes) + lookahead
   var low_bytes = List.filled(padded_size, u8(0))
   var exits = List.filled(padded_size / lanes, [no_exit; 3])
-  for block in reverse blocks {
+  block_size = (blocks.first()?.end else 0).round_up(lanes)
+  block_groups = block_size / lanes
+  parallel.each_index(blocks.size, index => {
+    block = blocks[index]
+    end = max(block.end.round_up(lanes) - lookahead, block.start)
     solve(
       block,
       block.start,
-      block.end,
-      edit low_bytes[block.start..],
-      edit exits[block.start / lanes..],
+      end,
+      edit low_bytes.chunk_up_to(index, block_size),
+      edit exits.chunk_up_to(index, block_groups),
     )
-  }
+  })
 
-  Costs { low_bytes, exits }
+  var costs = Costs { low_bytes, exits }
+  for block in reverse blocks { costs.correct(block) }
+  costs
+}
+
+const correction_size = 8 * lanes
+
+// Solves the end of a block again, now that the costs after it are right. Usually the new costs
+// soon differ from the old by a constant. Once that's so for all that earlier commands can reach,
+// it's so for the rest of the block.
+simd fn Costs.correct(edit self, block: Block) {
+  var to = block.end.round_up(lanes), shift: u8 = 0, shifted_to = to
+  while to > block.start {
+    from = max(to - correction_size, block.start)
+    (before, exits_before) = (copy @low_bytes[from..to], @exits[from / lanes])
+    solve(block, from, to, edit @low_bytes[from..], edit @exits[from / lanes..])
+    if from == block.start { return }
+
+    after = @low_bytes[from..to]
+    if after[0] -% before[0] != shift { (shift, shifted_to) = (after[0] -% before[0], to) }
+    for i in 0..before.size {
+      if after[i] -% before[i] != shift {
+        shifted_to = from + i
+        break
+      }
+    }
+
+    reach = max(Int(block.group_at(from - 1).reach), from + lanes)
+    if reach < shifted_to and @exits[from / lanes] == exits_before {
+      for edit cost in @low_bytes[block.start..from] { cost = cost +% shift }
+      return
+    }
+
+    to = from
+  }
 }
 
 // Within a group, costs are relative to the next group's first, which counts as this. No position
@@ -149,7 +189,8 @@ inline fn lower_by_long_repeats(edit best: Row, start: Size, group: Group, ends:
   }
 }
 
-inline fn long_repeat_cost(costs: [u8], end: Size) -> u8 {
+inline fn long_repeat_cost(costs: [u8], wanted_end: Size) -> u8 {
+  end = min(wanted_end, costs.size - 1)  // A block that's solved by itself has nothing after it.
   rest = min(difference(costs[end], costs[lanes]), difference(costs[end - 1], costs[lanes]))
   u8(level + Form.long_repeat.size + rest)
 }
