@@ -1,6 +1,7 @@
 // Writes the shortest stream that the matches allow. At each position it takes a command whose size
 // and end's cost add up to the position's cost: the first such form, and then the shortest length.
 import masks
+import parallel
 import cpu/simd512
 import ./commands { Command, Form, min_repeat }
 import ./costs { Costs }
@@ -10,15 +11,49 @@ import ./rows { lanes }
 // A stream with room after its end, so that a command can be written before its size is known.
 type Writer { bytes: List<u8> = [], size: Size = 0 }
 
+// The commands for the positions `from..to`, which follow `skipped` bytes that aren't used.
+type Draft { from: Size, to: Size, writer: Writer, skipped: Size = 0 }
+
+// Each block is written on any core, as if a command started where it does.
 pub fn cheapest(program: [u8], blocks: [Block]) -> List<u8> {
   least = costs.find(blocks, program.size)
-  var writer = Writer {}, at: Size = 0
-  for block in blocks {
-    at = writer.write_commands(program, block, least, at, block.end)
+  var drafts = parallel.map(blocks, block => {
+    var writer = Writer {}
+    to = writer.write_commands(program, block, least, block.start, block.end)
+    Draft { from: block.start, to, writer }
+  })
+
+  // The real stream soon meets the draft's. Until it does, it's added to the last draft that's
+  // used.
+  var last: Size = 0
+  for index in 1..drafts.size {
+    drafts.edit_two(last, index, (edit before, edit draft) => {
+      while before.to != draft.from and before.to < blocks[index].end {
+        if before.to < draft.from {
+          before.to =
+            before.writer.write_commands(program, blocks[index], least, before.to, before.to + 1)
+        } else {
+          draft.skip_command()
+        }
+      }
+    })
+
+    if drafts[last].to == drafts[index].from {
+      last = index
+    } else {
+      drafts[index].skipped = drafts[index].writer.size
+    }
   }
 
-  writer.bytes.truncate(writer.size)
-  writer.bytes
+  concat(drafts.map(draft => draft.bytes()))
+}
+
+fn Draft.bytes(self) -> [u8] { @writer.bytes[@skipped..@writer.size] }
+
+fn Draft.skip_command(edit self) {
+  command = commands.first(@bytes()) else panic("a draft's commands reach the end of its block")
+  @skipped += command.packed_size()
+  @from += command.length
 }
 
 // Writes the commands that start in `from..to`, which is in the block, and returns where they end.

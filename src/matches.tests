@@ -60,3 +60,15 @@ test "finds the plain matches when one runs on through many blocks" {
   run = concat([samples.noise(100), List.filled(30_000, u8(0))])
   expect_plain_matches(concat([run, run, "-", List.filled(150_000, u8(7)), run]), 4096)
 }
+
+test "a long match is found through candidates from before the sweep began" {
+  pieces: List<Piece> = [
+    :two_letters(65),
+    :fill(234, 0),
+    :fill(118, 0),
+    :two_letters(235),
+    :two_letters(246),
+    :fill(79, 0),
+  ]
+  expect_plain_matches(samples.program(pieces), best_block_size)
+}
