@@ -87,3 +87,46 @@ pub inline fn first(stream: [u8]) -> Command? {
 
   if command.packed_size() <= stream.size { command } else { none }
 }
+
+// Most commands are no longer than this, so that one vector can copy or compare their bytes.
+pub const chunk_size = 16
+
+// All that a command's first byte says. Its distance is `least_distance` plus some bits of the next
+// two bytes. A long form has a length of more than a chunk, which is all that's right about it.
+type Tag { length: u8, least_distance: u16, distance_mask: u16 }
+
+// Looking a tag up takes no branch for the processor to mispredict.
+const tags: [Tag; 256] = tag_table()
+
+fn tag_table() -> [Tag; 256] {
+  var all = [Tag.of(0); 256]
+  for byte in 0..256 { all[byte] = Tag.of(u8(byte)) }
+  all
+}
+
+fn Tag.of(byte: u8) -> Tag {
+  if byte >= near_repeat_tag {
+    Tag {
+      length: byte / 16 % 8 + min_repeat,
+      least_distance: u16(byte % 16) * 256 + 1,
+      distance_mask: 0xff,
+    }
+  } else if byte >= far_repeat_tag {
+    Tag { length: byte - far_repeat_tag + min_repeat, least_distance: 1, distance_mask: 0xffff }
+  } else {
+    Tag { length: byte + 1, least_distance: 0, distance_mask: 0 }
+  }
+}
+
+// A command that takes `size` bytes of the stream. Literals have a distance of 0.
+pub data Short { size: Size, length: Size, distance: Size }
+
+// Reads a command from its first three bytes. It's only right if its length fits a chunk.
+pub inline fn peek(byte: u8, pair: u16) -> Short {
+  tag = tags[byte]
+  Short {
+    size: if byte < far_repeat_tag { Int(byte) + 2 } else { 3 - Int(byte >= near_repeat_tag) },
+    length: tag.length,
+    distance: Int(tag.least_distance) + (pair & tag.distance_mask),
+  }
+}

@@ -6,7 +6,7 @@
 
 must not panic
 
-import ./commands
+import ./commands { chunk_size }
 import ./meaning { gap_needed, is_valid, repeated, unpacked, unpacked_size }
 
 pub table Fault | message: LogLine {
@@ -20,9 +20,9 @@ pub table Fault | message: LogLine {
 pub fn unpack(edit memory: [u8], start: Size) -> Size fails Fault {
   require start <= memory.size
   spec stream = (old memory)[start..]
-  claim succeeds == (is_valid(stream, 0) and gap_needed(stream) <= start)
-  claim if succeeds { result == unpacked_size(stream) and result <= memory.size }
-  claim if succeeds { memory[..result] == unpacked([], stream) }
+  tested claim succeeds == (is_valid(stream, 0) and gap_needed(stream) <= start)
+  tested claim if succeeds { result == unpacked_size(stream) and result <= memory.size }
+  tested claim if succeeds { memory[..result] == unpacked([], stream) }
   claim terminates
 
   var written: Size = 0, unread: Size = start
@@ -35,6 +35,19 @@ pub fn unpack(edit memory: [u8], start: Size) -> Size fails Fault {
       == (gap_needed((old memory)[unread..]) <= unread - written)
     invariant unpacked_size(stream) == written + unpacked_size((old memory)[unread..])
     invariant unpacked([], stream) == unpacked(memory[..written], (old memory)[unread..])
+
+    // What a chunk writes beyond its command lands in free memory.
+    if unread - written >= chunk_size and memory.size - unread > chunk_size {
+      short = commands.peek(memory[unread], memory.load_le16(unread + 1))
+      from = if short.distance == 0 { unread + 1 } else { written - short.distance }
+      is_apart = (short.distance == 0) | (short.distance >= short.length)
+      if short.length <= chunk_size and from >= 0 and is_apart {
+        memory.copy16(from, written)
+        unread += short.size
+        written += short.length
+        continue
+      }
+    }
 
     command = commands.first(memory[unread..]) else fail :cut_command
     unread += command.packed_size()
@@ -53,13 +66,18 @@ pub fn unpack(edit memory: [u8], start: Size) -> Size fails Fault {
   written
 }
 
-// Copies one byte at a time, since the source may run on into the bytes that are being written.
+// Copies whole periods, twice as many each time, so that no copy runs on into what it's writing.
 fn repeat(edit memory: [u8], to: Size, distance: Size, length: Size) {
   require 0 < distance <= to, to + length <= memory.size
-  claim memory[..to + length] == repeated((old memory)[..to], distance, length)
-  claim memory[to + length..] == (old memory)[to + length..]
+  tested claim memory[..to + length] == repeated((old memory)[..to], distance, length)
+  tested claim memory[to + length..] == (old memory)[to + length..]
 
-  for at in to..to + length { memory[at] = memory[at - distance] }
+  var done: Size = 0
+  while done < length {
+    count = min(done + distance, length - done)
+    memory.copy_items(to - distance, to + done, count)
+    done += count
+  }
 }
 
 // Traces the unpacking without moving any bytes, and returns how much memory it needs beyond the

@@ -62,3 +62,8 @@ test "the margin is enough for the plain machine, and a byte less isn't" (steps:
   expect plain_machine.run(stream, size + margin).size == size
   expect plain_machine.run(stream, size + margin - 1) fails _
 }
+
+test "agrees with the plain machine on commands that fit a chunk" (steps: List<Step>, spare: i8) {
+  (stream, size) = samples.stream(steps.map(step => Step { ..step, length: step.length % 18 }))
+  expect_same_as_plain_machine(stream, max(size + spare / 4, stream.size))
+}
