@@ -7,6 +7,8 @@ import ./commands { Command, Form, min_repeat }
 import ./costs { Costs }
 import ./match_table { Block }
 import ./rows { lanes }
+import ./tracing { Cut }
+import ./image
 
 // A stream with room after its end, so that a command can be written before its size is known.
 type Writer { bytes: List<u8> = [], size: Size = 0 }
@@ -14,8 +16,25 @@ type Writer { bytes: List<u8> = [], size: Size = 0 }
 // The commands for the positions `from..to`, which follow `skipped` bytes that aren't used.
 type Draft { from: Size, to: Size, writer: Writer, skipped: Size = 0 }
 
+// Also returns some points between commands, which divide the stream into about a block each.
+pub fn cheapest(program: [u8], take blocks: List<Block>) -> (List<u8>, List<Cut>) {
+  drafts = draft_all(program, blocks)
+  var stream = List<u8>(), cuts = List<Cut>()
+  stream.reserve_exact(drafts.sum(draft => draft.bytes().size) + image.header_size)
+  for draft in drafts {
+    if draft.bytes().is_empty() { continue }
+    if not stream.is_empty() {
+      cuts.push(Cut { consumed: stream.size, written: draft.from })
+    }
+
+    stream.extend(draft.bytes())
+  }
+
+  (stream, cuts)
+}
+
 // Each block is written on any core, as if a command started where it does.
-pub fn cheapest(program: [u8], blocks: [Block]) -> List<u8> {
+fn draft_all(program: [u8], take blocks: List<Block>) -> List<Draft> {
   least = costs.find(blocks, program.size)
   var drafts = parallel.map(blocks, block => {
     var writer = Writer {}
@@ -45,7 +64,7 @@ pub fn cheapest(program: [u8], blocks: [Block]) -> List<u8> {
     }
   }
 
-  concat(drafts.map(draft => draft.bytes()))
+  drafts
 }
 
 fn Draft.bytes(self) -> [u8] { @writer.bytes[@skipped..@writer.size] }

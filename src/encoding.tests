@@ -6,7 +6,7 @@ import ./samples { Content, Piece, Section }
 fn expect_plain_stream(program: [u8], small_block_size: Size) {
   expected = plain_encoding.encode(program)
   for block_size in [small_block_size, best_block_size] {
-    expect cheapest(program, matches.find(program, block_size)) == expected
+    expect cheapest(program, matches.find(program, block_size)).0 == expected
   }
 }
 

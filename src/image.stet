@@ -32,17 +32,19 @@ pub table Refusal  | message: LogLine {
   wrong_program    | "the unpacked program doesn't match its size or checksum"
 }
 
-pub fn assemble(header: Header, stream: [u8]) -> List<u8> {
+pub fn assemble(header: Header, take stream: List<u8>) -> List<u8> {
   claim result.size >= header_size and result[header_size..] == stream
   claim result.load_le32(16) == header.margin
 
-  var image = copy magic.bytes
-  image.put_le32(0)  // The checksum goes here, once the rest is known.
-  image.put_le32(header.stream_size)
-  image.put_le32(header.program_size)
-  image.put_le32(header.margin)
-  image.put_le32(header.program_checksum)
-  image.extend(stream)
+  size = stream.size
+  var image = stream
+  image.grow_by(header_size, 0)
+  image.copy_items(0, header_size, size)
+  image[..magic.size].copy_from(magic)
+  image.store_le32(8, header.stream_size)
+  image.store_le32(12, header.program_size)
+  image.store_le32(16, header.margin)
+  image.store_le32(20, header.program_checksum)
   image.store_le32(4, crc.crc32(0, image[checked_from..]))
   image
 }

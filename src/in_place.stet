@@ -79,28 +79,3 @@ fn repeat(edit memory: [u8], to: Size, distance: Size, length: Size) {
     done += count
   }
 }
-
-// Traces the unpacking without moving any bytes, and returns how much memory it needs beyond the
-// size of the program.
-pub fn smallest_margin(stream: [u8]) -> Size fails Fault {
-  claim if is_valid(stream, 0) { succeeds }
-  claim if succeeds { result == meaning.margin(stream) }
-
-  // The stream has to start as far above address 0 as the writes ever get ahead of the reads.
-  var written = 0, consumed: Size = 0, start = 0
-  while consumed < stream.size {
-    // The tightest command writes fewer than 16,384 bytes for each of its own, so no sum overflows.
-    invariant consumed <= stream.size and 0 <= written <= 16_384 * consumed
-    invariant max(0, written - consumed) <= start <= written
-    invariant gap_needed(stream) == max(start, written - consumed + gap_needed(stream[consumed..]))
-    invariant unpacked_size(stream) == written + unpacked_size(stream[consumed..])
-    invariant if is_valid(stream, 0) { is_valid(stream[consumed..], written) }
-
-    command = commands.first(stream[consumed..]) else fail :cut_command
-    consumed += command.packed_size()
-    written += command.length
-    start = max(start, written - consumed)
-  }
-
-  start + stream.size - written
-}

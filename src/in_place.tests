@@ -41,28 +41,6 @@ test "agrees with the plain machine on any bytes" (stream: List<u8>, spare: u8) 
   expect_same_as_plain_machine(stream, stream.size + spare)
 }
 
-test "margins, worked by hand" {
-  expect smallest_margin([]) == 0
-
-  // Three bytes have to fit where the program takes two.
-  expect smallest_margin([0x01, 'a', 'b']) == 1
-
-  // The repeat ends at the top of memory, when there's nothing left to read.
-  expect smallest_margin([0x01, 'a', 'b', 0xa0, 0x01]) == 0
-
-  // Here it has to stop below the last command, which takes two bytes and writes one.
-  expect smallest_margin([0x01, 'a', 'b', 0xa0, 0x01, 0x00, 'c']) == 1
-
-  expect smallest_margin([0x01, 'a']) fails :cut_command
-}
-
-test "the margin is enough for the plain machine, and a byte less isn't" (steps: List<Step>) {
-  (stream, size) = samples.stream(steps)
-  margin = smallest_margin(stream)
-  expect plain_machine.run(stream, size + margin).size == size
-  expect plain_machine.run(stream, size + margin - 1) fails _
-}
-
 test "agrees with the plain machine on commands that fit a chunk" (steps: List<Step>, spare: i8) {
   (stream, size) = samples.stream(steps.map(step => Step { ..step, length: step.length % 18 }))
   expect_same_as_plain_machine(stream, max(size + spare / 4, stream.size))

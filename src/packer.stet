@@ -2,9 +2,9 @@
 import crc
 import ./encoding
 import ./image { Header }
-import ./in_place
 import ./matches
 import ./meaning
+import ./tracing
 
 // The header's sizes have 32 bits, and a stream can be a little larger than its program.
 const max_program_size = 1 << 31
@@ -17,17 +17,18 @@ pub fn pack(program: [u8]) -> List<u8> fails Refusal {
   claim fails == (program.size > 1 << 31)
 
   // The header's margin is the smallest for the stream that follows it.
-  claim if succeeds {
+  tested claim if succeeds {
     result.load_le32(16) == meaning.margin(result[image.header_size..])
   }
 
-  // This holds because of the check at the end.
-  claim if succeeds { image.load(result) == program }
+  // This holds because the trace checks every byte.
+  tested claim if succeeds { image.load(result) == program }
 
   if program.size > max_program_size { fail :too_large }
 
-  stream = encoding.cheapest(program, matches.find(program))
-  margin = in_place.smallest_margin(stream) catch _ { panic("the new stream is malformed") }
+  (stream, cuts) = encoding.cheapest(program, matches.find(program))
+  margin = tracing.smallest_margin(stream, program, cuts)
+    else panic("the new stream doesn't unpack to the program")
   header = Header {
     stream_size: u32(stream.size),
     program_size: u32(program.size),
@@ -35,9 +36,5 @@ pub fn pack(program: [u8]) -> List<u8> fails Refusal {
     program_checksum: crc.crc32(0, program),
   }
 
-  // Loading takes a sliver of the time that packing does, so no image leaves here untried.
-  packed = image.assemble(header, stream)
-  loaded = image.load(packed) catch _ { panic("the new image doesn't load") }
-  if loaded != program { panic("the new image loads as another program") }
-  packed
+  image.assemble(header, stream)
 }

@@ -1,0 +1,75 @@
+// Traces the unpacking of a new stream without moving any bytes, on every core. It compares what
+// each command would write with the program, and notes how far the writes get ahead of the reads.
+
+must not panic
+
+import masks
+import parallel
+import ./commands { chunk_size }
+import ./meaning
+
+// A point between two commands, by the bytes of the stream and of the program that come before it.
+pub data Cut { consumed: Size = 0, written: Size = 0 }
+
+// Returns how much memory the stream needs beyond the size of the program, or none if it doesn't
+// unpack to the program. The cuts divide the work, and it's none if they're wrong too.
+pub fn smallest_margin(stream: [u8], program: [u8], cuts: [Cut]) -> Size? {
+  tested claim if result is some(margin) {
+    meaning.is_valid(stream, 0)
+      and meaning.unpacked([], stream) == program
+      and meaning.unpacked_size(stream) == program.size
+      and margin == meaning.margin(stream)
+  }
+
+  bounds = [Cut {}] + cuts + [Cut { consumed: stream.size, written: program.size }]
+  leads =
+    parallel.filled_by(cuts.size + 1, k => greatest_lead(stream, program, bounds[k], bounds[k + 1]))
+
+  // The stream has to start as far above address 0 as the writes ever get ahead of the reads.
+  var start = 0
+  for lead in leads { start = max(start, try lead) }
+  start + stream.size - program.size
+}
+
+// Returns the most that `written` exceeds `consumed` by, at the points from one cut to another.
+simd fn greatest_lead(stream: [u8], program: [u8], from: Cut, to: Cut) -> Int? {
+  if from.consumed > stream.size or from.written > program.size { return none }
+
+  var consumed = from.consumed, written = from.written, lead = written - consumed
+  while consumed < to.consumed {
+    if stream.size - consumed > chunk_size and program.size - written >= chunk_size {
+      short = commands.peek(stream[consumed], stream.load_le16(consumed + 1))
+      if short.distance <= written {
+        literals = shared_length(stream, consumed + 1, program, written)
+        repeated = shared_length(program, written - short.distance, program, written)
+        if short.length <= if short.distance == 0 { literals } else { repeated } {
+          (consumed, written) = (consumed + short.size, written + short.length)
+          lead = max(lead, written - consumed)
+          continue
+        }
+      }
+    }
+
+    command = try commands.first(stream[consumed..])
+    consumed += command.packed_size()
+    if command.distance > written or command.length > program.size - written { return none }
+    source = if command.form.is_literals() {
+      stream[consumed - command.length..]
+    } else {
+      program[written - command.distance..]
+    }
+
+    if source[..command.length] != program[written..][..command.length] { return none }
+    written += command.length
+    lead = max(lead, written - consumed)
+  }
+
+  if consumed == to.consumed and written == to.written { lead } else { none }
+}
+
+// Returns how many bytes at the start of two chunks are equal.
+inline fn shared_length(source: [u8], from: Size, program: [u8], at: Size) -> Size {
+  require from + chunk_size <= source.size, at + chunk_size <= program.size
+
+  masks.bitmask_x16(k => source[from + k] != program[at + k]).trailing_zeros()
+}
