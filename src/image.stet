@@ -75,16 +75,19 @@ fn Header.is_possible(self) -> Bool {
 }
 
 // Puts the stream at the top of a memory of the size that the header gives, unpacks it there, and
-// returns the program.
-pub fn load(image: [u8]) -> List<u8> fails Refusal | in_place.Fault {
+// returns the program. The image's own bytes become that memory.
+pub fn load(take image: List<u8>) -> List<u8> fails Refusal | in_place.Fault {
   claim succeeds == (is_intact(image) and is_consistent(image))
   claim if succeeds { result == meaning.unpacked([], image[header_size..]) }
   claim terminates
 
   header = read_header(image)
   start = header.memory_size() - header.stream_size
-  var memory = List.filled(header.memory_size(), u8(0))
-  memory[start..].copy_from(image[header_size..])
+  var memory = image
+  memory.reserve_exact(header.memory_size() - memory.size)
+  memory.grow_to(header.memory_size(), 0)
+  memory.copy_items(header_size, start, header.stream_size)
+  memory.truncate(header.memory_size())
 
   size = in_place.unpack(edit memory, start)
   memory.truncate(size)

@@ -16,7 +16,15 @@ Command is cli.Cli
 
 type OverwritesInput {}
 
-fn read_all(file: cli.FileOrDash) -> List<u8> { io.reader_or_stdin(file.path()).read_all() }
+// Room that's never written takes no memory, and lets an image grow into its program where it is.
+const reserved_size = 4 << 20
+
+fn read_all(file: cli.FileOrDash) -> List<u8> {
+  var reader = io.reader_or_stdin(file.path()), bytes = List<u8>()
+  bytes.reserve(reserved_size)
+  while reader.next() is some(piece) { bytes.extend(piece) }
+  bytes
+}
 
 // Returns the input's bytes, unless saving the output would destroy them.
 fn read_input(input: cli.FileOrDash, output: cli.FileOrDash) -> List<u8> {
@@ -50,8 +58,9 @@ fn run(command: Command) {
     :load(input, output) => save(output, image.load(read_input(input, output)))
     :info(input) => {
       packed = read_all(input)
+      header = image.read_header(packed)
       _ = image.load(packed)
-      io.write_stdout("{summary(image.read_header(packed))}\n")
+      io.write_stdout("{summary(header)}\n")
     }
   }
 }
