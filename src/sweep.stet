@@ -12,7 +12,6 @@ import ./rows { Row, lanes }
 // A position's key is the bytes after its first. The first needn't be compared, since the hash and
 // the next two bytes determine it.
 const key_size = 16
-const half = key_size / 2
 
 // A match of this length may really be longer. Its steps lead to the nearest such candidate, whose
 // own steps lead to the next, and so on.
@@ -37,6 +36,7 @@ pub simd fn run(program: [u8], chains: Chains, from: Size) -> List<u32> {
   first_offset = u32(from - chains.base)
   var found = List.filled(entries.size, u32(0))
   var columns: Columns = [[0; column_size]; key_size]
+  var alive = [u64(0); search_depth]
   var oldest_near: Size = 0, oldest: Size = 0
   for place in search_depth..entries.size - end_padding by lanes {
     at = search_depth + (place - search_depth) / lanes % (tile_size / lanes) * lanes
@@ -54,7 +54,7 @@ pub simd fn run(program: [u8], chains: Chains, from: Size) -> List<u32> {
 
     near_depths = depths(entries, place, u32(Form.near_repeat.max_distance), edit oldest_near)
     far_depths = depths(entries, place, window_size, edit oldest)
-    (near, longest) = compare(columns, at, near_depths, far_depths)
+    (near, longest) = compare(columns, at, near_depths, far_depths, edit alive)
     edit results = found[place..][..lanes]
     for k in 0..lanes {
       results[k] = u32(near.lengths[k])
@@ -142,61 +142,81 @@ inline fn compare(
   at: Size,
   near_depths: Row,
   far_depths: Row,
+  edit alive: [u64; search_depth],
 ) -> (Matches, Matches) {
   require search_depth <= at <= column_size - lanes
 
   var deepest: u8 = 0
   for k in 0..lanes { deepest = max(deepest, far_depths[k]) }
 
-  // Few numbers of steps match the first half of the key in any lane, and only those go on.
+  // Few numbers of steps match the start of the key in any lane, and only those go on.
   var near = Matches {}, longest = Matches {}
-  var survivors = [u8(0); search_depth], alive = [u64(0); search_depth], count: Size = 0
-  var nearest = [[no_candidate; lanes]; half]
+  var nearest = [[no_candidate; lanes]; first_stage]
   for steps in reverse 1..=Int(deepest) {
-    survivors[count] = u8(steps)
-    matched = compare_half(columns, 0, at, steps, u64.max_value(), edit nearest)
-    alive[count] = matched
-    count += Int(matched != 0)
+    alive[search_depth - steps] = try_steps(columns, 0, at, steps, u64.max_value(), edit nearest)
   }
 
-  for column in 1..half {
+  for column in 1..first_stage {
     near.keep(nearest[column], 2 + column, near_depths)
     longest.keep(nearest[column], 2 + column, far_depths)
   }
 
-  if count > 0 {
-    var farther = [[no_candidate; lanes]; half]
-    for i in 0..count {
-      _ = compare_half(columns, half, at, survivors[i], alive[i], edit farther)
+  if not longest.has_length(1 + first_stage) { return (near, longest) }
+  var survivors = [u64(0); 2]
+  for half in 0..2 {
+    tried = rows.from(search_depth - deepest - half * lanes)
+    if tried != 0 {
+      survivors[half] = tried & masks.bitmask_x64(k => alive[half * lanes + k] != 0)
+    }
+  }
+
+  for first in first_stage..key_size by later_stage {
+    var farther = [[no_candidate; lanes]; later_stage]
+    for half in 0..2 {
+      var left = replace(edit survivors[half], 0)
+      while left != 0 {
+        bit = masks.first_set_bit(left)
+        index = half * lanes + bit
+        matched = try_steps(columns, first, at, search_depth - index, alive[index], edit farther)
+        alive[index] = matched
+        survivors[half] |= u64(matched != 0) << bit
+        left = masks.clear_first_set_bit(left)
+      }
     }
 
-    for column in 0..half {
-      near.keep(farther[column], 2 + half + column, near_depths)
-      longest.keep(farther[column], 2 + half + column, far_depths)
+    for column in 0..later_stage {
+      near.keep(farther[column], 2 + first + column, near_depths)
+      longest.keep(farther[column], 2 + first + column, far_depths)
     }
+
+    if not longest.has_length(1 + first + later_stage) { break }
   }
 
   (near, longest)
 }
 
+// The key's columns are compared this many at a time.
+const first_stage = 6
+const later_stage = 5
+
 const no_candidate: u8 = 255
 
 // Notes these steps as the nearest for each column that a lane of `alive` matches up to. Returns
 // the lanes that match them all.
-inline fn compare_half(
+inline fn try_steps<count>(
   columns: Columns,
   first: Size,
   at: Size,
   steps: Size,
   alive: u64,
-  edit nearest: [Row; half],
+  edit nearest: [Row; count],
 ) -> u64 {
-  require steps <= search_depth <= at <= column_size - lanes, first <= half
+  require steps <= search_depth <= at <= column_size - lanes, first + count <= key_size
 
   var still_alive: u64 = 0
   for k in 0..lanes {
     var is_same = (alive >> k) & 1 == 1
-    for column in 0..half {
+    for column in 0..count {
       is_same &= columns[first + column][at + k] == columns[first + column][at - steps + k]
       nearest[column][k] = if is_same { u8(steps) } else { nearest[column][k] }
     }
@@ -205,6 +225,10 @@ inline fn compare_half(
   }
 
   still_alive
+}
+
+inline fn Matches.has_length(self, length: Size) -> Bool {
+  masks.bitmask_x64(k => @lengths[k] == u8(length)) != 0
 }
 
 // Takes the candidates of this length that are within the window.
