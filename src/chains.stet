@@ -1,6 +1,5 @@
 // Hash chains for a stretch of the program. A chain has the positions whose first three bytes have
 // one hash. A counting sort lays each chain out in order, so following one takes no pointers.
-import masks
 import cpu/simd512
 import ./commands { min_repeat, window_size }
 import ./rows { lanes }
@@ -10,6 +9,9 @@ pub const search_depth = 128
 
 const hash_bits = 16
 const hash_multiplier: u32 = 0x9e37_79b1
+
+// How many positions are hashed at a time.
+const batch_size = 256
 
 // An entry's low bits are its position, less `base`. The rest count the chains, modulo 8,192. So
 // the difference of two entries that are close is their distance if they're in one chain, and is
@@ -32,88 +34,89 @@ pub simd fn Chains.new(program: [u8], from: Size, to: Size) -> Chains {
 
   base = max(from - window_size, 0)
   end = max(min(to, program.size - min_repeat + 1), base)
-  var table = List.filled(1 << hash_bits, u32(0))
+  var table = List.filled(1 << hash_bits, u32(0)), hashes = [u16(0); batch_size]
   edit cursors = table[..1 << hash_bits]
-  for start in base..end by lanes {
-    if is_run(program, start, end) {
-      cursors[hash_at(program, start)] += lanes
+  for start in base..end by batch_size {
+    count = min(end - start, batch_size)
+    if hash_batch(program[start..], edit hashes[..count]) is some(only_hash) {
+      cursors[only_hash] += u32(count)
     } else {
-      each_hash(program, start, min(start + lanes, end), (_, hash) => { cursors[hash] += 1 })
+      for hash in hashes[..count] { cursors[hash] += 1 }
     }
   }
 
-  var cursor = next_chain + search_depth
+  var next = next_chain + search_depth
   for edit count in cursors {
-    (count, cursor) = (cursor, cursor +% (count +% min(count, 1) * next_chain))
+    (count, next) = (next, next +% (count | (min(count, 1) * next_chain)))
   }
 
   var entries = List.filled(search_depth + end - base + end_padding, u32(0))
-  entries.last_items(end_padding).fill(cursor & ~offset_mask)
-  var places = List.filled(to - from + lanes, u32(0))
-  spread(program, base, base, min(from, end), edit cursors, edit entries, (_, _) => {})
-  edit new_places = places[..]
-  spread(program, base, from, end, edit cursors, edit entries, (at, place) => {
-    new_places[at - from] = place
-  })
+  entries.last_items(end_padding).fill(next & ~offset_mask)
+  var places = List.filled(to - from + lanes, u32(0)), unused = [u32(0); batch_size]
+  for start in base..min(from, end) by batch_size {
+    count = min(min(from, end) - start, batch_size)
+    spread(program[start..], u32(start - base), edit cursors, edit entries, edit unused[..count])
+  }
+
+  for start in from..end by batch_size {
+    edit new_places = places[start - from..end - from].first_items(batch_size)
+    spread(program[start..], u32(start - base), edit cursors, edit entries, edit new_places)
+  }
 
   Chains { base, from, entries, places }
 }
 
-// Puts each position at its chain's cursor.
-inline fn spread(
-  program: [u8],
-  base: Size,
-  from: Size,
-  to: Size,
+// Puts a batch of positions at their chains' cursors, and notes their places. It's quicker in two
+// loops, since then no cursor has to wait for the store of an earlier entry.
+simd fn spread(
+  bytes: [u8],
+  offset: u32,
   edit cursors: [u32],
   edit entries: [u32],
-  placed: fn(Size, u32),
+  edit places: [u32],
 ) {
-  var start = from
-  while start < to {
-    if is_run(program, start, to) {
-      hash = hash_at(program, start)
-      cursor = cursors[hash]
-      cursors[hash] = cursor + lanes
-      edit run = entries[cursor & offset_mask..][..lanes]
-      first = (cursor & ~offset_mask) | u32(start - base)
-      for k in 0..lanes { run[k] = first + u32(k) }
-      for k in 0..lanes { placed(start + k, (cursor & offset_mask) + u32(k)) }
-    } else {
-      each_hash(program, start, min(start + lanes, to), (at, hash) => {
-        cursor = cursors[hash]
-        cursors[hash] = cursor + 1
-        entries[cursor & offset_mask] = (cursor & ~offset_mask) | u32(at - base)
-        placed(at, cursor & offset_mask)
-      })
+  require cursors.size == 1 << hash_bits, places.size <= batch_size, offset < next_chain
+
+  simd512.enable()
+  var hashes = [u16(0); batch_size]
+  if hash_batch(bytes, edit hashes[..places.size]) is some(only_hash) {
+    cursor = cursors[only_hash]
+    cursors[only_hash] += u32(places.size)
+    for k, edit place in places { place = (cursor & offset_mask) + u32(k) }
+    for k, edit entry in entries[cursor & offset_mask..][..places.size] {
+      entry = (cursor & ~offset_mask) | (offset + u32(k))
     }
 
-    start += lanes
+    return
   }
-}
 
-inline fn hash_of(bytes: u32) -> u16 {
-  u16(((bytes & 0xff_ffff) *% hash_multiplier) >> (32 - hash_bits))
+  for k, edit place in places {
+    cursor = cursors[hashes[k]]
+    (place, cursors[hashes[k]]) = (cursor, cursor + 1)
+  }
+
+  for k, cursor in places {
+    entries[cursor & offset_mask] = (cursor & ~offset_mask) | (offset + u32(k))
+  }
+
+  for edit place in places { place &= offset_mask }
 }
 
 inline fn hash_at(program: [u8], at: Size) -> u16 {
-  hash_of(u32(program.load_le16(at)) | (u32(program[at + 2]) << 16))
+  bytes = u32(program[at]) | (u32(program[at + 1]) << 8) | (u32(program[at + 2]) << 16)
+  u16((bytes *% hash_multiplier) >> (32 - hash_bits))
 }
 
-inline fn each_hash(program: [u8], from: Size, to: Size, visit: fn(Size, u16)) {
-  if to - from == lanes and from + lanes + 3 <= program.size {
-    bytes = program[from..][..lanes + 3]
-    for k in 0..lanes { visit(from + k, hash_of(bytes.load_le32(k))) }
-  } else {
-    for at in from..to { visit(at, hash_at(program, at)) }
+// Fills in the hashes of the first positions, or returns their only one if they're in a run.
+inline fn hash_batch(bytes: [u8], edit hashes: [u16]) -> u16? {
+  require 0 < hashes.size <= bytes.size - 2
+
+  if bytes[0] == bytes[hashes.size + 1] and bytes[1..hashes.size + 2] == bytes[..hashes.size + 1] {
+    return hash_at(bytes, 0)
   }
-}
 
-// Whether a whole row of positions before `to` is within a run of one byte.
-inline fn is_run(program: [u8], start: Size, to: Size) -> Bool {
-  if start + lanes > to { return false }
-  bytes = program[start..][..lanes + 2]
-  masks.bitmask_x64(k => bytes[k + 2] != bytes[0]) == 0 and bytes[1] == bytes[0]
+  for k, edit hash in hashes { hash = hash_at(bytes, k) }
+  none
 }
 
 pub inline fn Chains.place(self, at: Size) -> Size { @places[at - @from] }
