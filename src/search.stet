@@ -36,6 +36,7 @@ type Best {
   end: Size,
   chance: Size = 0,
   chance_end: Size = 0,
+  tried: Size = 0,  // how many candidates the last search tried
   ends: Row = [0; lanes],
   steps: Row = [0; lanes],
 }
@@ -150,18 +151,17 @@ inline fn search_lanes(
     if not is_far_due and near.end == longest.end { near.chance = longest.chance }
     if not is_far_due and not near.is_due(program, chains, at, near_window) { continue }
 
-    var steps =
-      near.improve(program, chains, at, link(chains.place(at)), near_window, shortest, link)
+    steps = near.improve(program, chains, at, link(chains.place(at)), near_window, shortest, link)
     if near.end > longest.end {
       longest.end = near.end
       (longest.ends[lane], longest.steps[lane]) = (near.ends[lane], near.steps[lane])
     }
 
     if is_far_due {
-      steps = longest.improve(program, chains, at, steps, window_size, shortest, link)
+      _ = longest.improve(program, chains, at, steps, window_size, shortest, link)
     }
 
-    work += search_work + steps
+    work += search_work + replace(edit near.tried, 0) + replace(edit longest.tried, 0)
   }
 
   work
@@ -182,11 +182,12 @@ inline fn Best.is_due(edit self, program: [u8], chains: Chains, at: Size, window
 inline fn next_chance(program: [u8], chains: Chains, at: Size, end: Size, window: Size) -> Size {
   if end == program.size { return end }
   place = chains.place(end - 2)
-  if chains.distance(place, search_depth) <= window { return at }
+  affordable = min(search_depth + 4 * (end - at), place)
+  if chains.distance(place, affordable) <= window { return at }
 
   // A position that's too deep for one candidate is too deep for those after it.
   var chance: Size = end - 1, tried_from: Size = end - 1
-  for steps in 1..search_depth {
+  for steps in 1..affordable {
     distance = chains.distance(place, steps)
     if distance > window or tried_from == at { break }
 
@@ -217,30 +218,37 @@ inline fn Best.improve(
 ) -> Size {
   place = chains.place(at)
   chain = chains.entries[place - search_depth..][..search_depth + 1]
-  var steps = first_steps, to_pass = max(@end, at + shortest - 1)
+  reach = Int(chain[search_depth] -% chain[0])
+  var steps = first_steps, to_pass = max(@end, at + shortest - 1), misses: Size = 0
   while steps <= search_depth and to_pass < program.size {
     distance = chain[search_depth] -% chain[search_depth - steps]
     if distance > window { break }
 
-    if could_pass(program, at, to_pass, distance) {
+    // The last bytes that a longer match would need rule out most candidates.
+    if program.load_le16(to_pass - 1 - distance) == program.load_le16(to_pass - 1) {
       end = match_end(program, at, distance)
       if end > to_pass {
-        (@end, to_pass) = (end, end)
+        (@end, to_pass, misses) = (end, end, 0)
         @ends[at % lanes] = end_offset(end, at - at % lanes)
         @steps[at % lanes] = u8(steps)
       }
+    } else {
+      // Among runs, the candidates are so close together that one look can rule out all the rest.
+      if misses == 0
+          and reach <= 2 * search_depth
+          and not program[to_pass - reach..to_pass - distance].has(program[to_pass]) {
+        @tried = steps - first_steps
+        return search_depth + 1
+      }
+
+      misses += 1
     }
 
     steps += link(place - steps)
   }
 
+  @tried = steps - first_steps
   steps
-}
-
-// Rules out most candidates in one step, by the last few bytes that a longer match would need.
-inline fn could_pass(program: [u8], at: Size, end: Size, distance: Size) -> Bool {
-  if end - at < 3 { return program[end - distance] == program[end] }
-  program.load_le32(end - 3 - distance) == program.load_le32(end - 3)
 }
 
 // Returns the first position from `at` on whose byte differs from the one `distance` back.
