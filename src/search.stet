@@ -106,7 +106,7 @@ pub simd fn fill(
 inline fn Best.start_from(edit self, short: sweep.Matches) -> u64 {
   for k in 0..lanes {
     length = short.lengths[k]
-    @ends[k] = if 0 < length < sweep.limit { u8(k) +% length } else { 0 }
+    @ends[k] = if 0 < length < sweep.limit { u8(k) + length } else { 0 }
   }
 
   @steps = short.steps

@@ -105,13 +105,18 @@ inline fn copy_keys(edit columns: Columns, at: Size, keys: [u8], entries: [u32])
 // `oldest` is within it, which only moves forward, so this is a merge of the entries with
 // themselves.
 inline fn depths(entries: [u32], place: Size, window: u32, edit oldest: Size) -> Row {
+  span = entries[place - search_depth..][..search_depth + lanes]
+  if masks.bitmask_x64(k => span[search_depth + k] -% span[k] > window) == 0 {
+    return [search_depth; lanes]
+  }
+
   var counts = [u8(0); lanes]
   for quarter in 0..4 {
     first = place + 16 * quarter
     own = entries[first..][..16]
     oldest = max(oldest, first - search_depth)
     var left = [u32(0); 16]
-    for k in 0..16 { left[k] = u32(first - oldest) +% u32(k) }
+    for k in 0..16 { left[k] = u32(first - oldest) + u32(k) }
     loop {
       var earlier = [u32(0); 32], too_old = [u32(0); 16]
       for k, entry in entries[oldest..][..32] { earlier[k] = entry }
@@ -124,7 +129,7 @@ inline fn depths(entries: [u32], place: Size, window: u32, edit oldest: Size) ->
         }
       }
 
-      for k in 0..16 { left[k] = left[k] -% too_old[k] }
+      for k in 0..16 { left[k] -= too_old[k] }
       passed =
         min(masks.bitmask_x32(k => i32.wrap(own[15] -% earlier[k]) > i32(window)).count_ones(), 31)
       oldest += passed
