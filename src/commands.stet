@@ -121,8 +121,19 @@ fn Tag.of(byte: u8) -> Tag {
 // A command that takes `size` bytes of the stream. Literals have a distance of 0.
 pub data Short { size: Size, length: Size, distance: Size }
 
-// Reads a command from its first three bytes. It's only right if its length fits a chunk.
-pub inline fn peek(byte: u8, pair: u16) -> Short {
+// Reads the stream's first command. It's only right if its length fits a chunk.
+pub inline fn peek(stream: [u8]) -> Short {
+  require stream.size >= 3
+  claim if result.length <= chunk_size {
+    step = meaning.first_step(stream)
+    result.size == step.size
+      and result.length == step.length
+      and result.distance == step.distance
+      and result.size <= chunk_size + 1
+      and if result.distance == 0 { result.size == result.length + 1 }
+  }
+
+  (byte, pair) = (stream[0], stream.load_le16(1))
   tag = tags[byte]
   Short {
     size: if byte < far_repeat_tag { Int(byte) + 2 } else { 3 - Int(byte >= near_repeat_tag) },

@@ -30,9 +30,9 @@ test "any bytes start a command, which is written as those bytes" (start: [u8; 5
 
 test "a peek reads any command that fits a chunk" (pair: u16) {
   for byte in 0..=255 {
-    short = peek(u8(byte), pair)
+    stream = concat([[u8(byte)], pair.le_bytes(), [0; chunk_size]])
+    short = peek(stream)
     if short.length <= chunk_size {
-      stream = concat([[u8(byte)], pair.le_bytes(), [0; chunk_size]])
       command = first(stream) else panic("there's room for the literals")
       expect short
         == Short { size: command.packed_size(), length: command.length, distance: command.distance }

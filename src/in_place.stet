@@ -20,9 +20,9 @@ pub table Fault | message: LogLine {
 pub fn unpack(edit memory: [u8], start: Size) -> Size fails Fault {
   require start <= memory.size
   spec stream = (old memory)[start..]
-  tested claim succeeds == (is_valid(stream, 0) and gap_needed(stream) <= start)
-  tested claim if succeeds { result == unpacked_size(stream) and result <= memory.size }
-  tested claim if succeeds { memory[..result] == unpacked([], stream) }
+  claim succeeds == (is_valid(stream, 0) and gap_needed(stream) <= start)
+  claim if succeeds { result == unpacked_size(stream) and result <= memory.size }
+  claim if succeeds { memory[..result] == unpacked([], stream) }
   claim terminates
 
   var written: Size = 0, unread: Size = start
@@ -38,11 +38,15 @@ pub fn unpack(edit memory: [u8], start: Size) -> Size fails Fault {
 
     // What a chunk writes beyond its command lands in free memory.
     if unread - written >= chunk_size and memory.size - unread > chunk_size {
-      short = commands.peek(memory[unread], memory.load_le16(unread + 1))
+      short = commands.peek(memory[unread..])
       from = if short.distance == 0 { unread + 1 } else { written - short.distance }
       is_apart = (short.distance == 0) | (short.distance >= short.length)
       if short.length <= chunk_size and from >= 0 and is_apart {
         memory.copy16(from, written)
+        if short.distance > 0 {
+          proof meaning.is_repeat(memory, written, short.distance, short.length)
+        }
+
         unread += short.size
         written += short.length
         continue
@@ -69,13 +73,22 @@ pub fn unpack(edit memory: [u8], start: Size) -> Size fails Fault {
 // Copies whole periods, twice as many each time, so that no copy runs on into what it's writing.
 fn repeat(edit memory: [u8], to: Size, distance: Size, length: Size) {
   require 0 < distance <= to, to + length <= memory.size
-  tested claim memory[..to + length] == repeated((old memory)[..to], distance, length)
-  tested claim memory[to + length..] == (old memory)[to + length..]
+  claim memory[..to + length] == repeated((old memory)[..to], distance, length)
+  claim memory[to + length..] == (old memory)[to + length..]
 
   var done: Size = 0
   while done < length {
+    invariant done <= length and memory[..to] == (old memory)[..to]
+    invariant memory[to + length..] == (old memory)[to + length..]
+    invariant every i in to..to + done { memory[i] == memory[i - distance] }
+    invariant if done < length {
+      every i in to - distance..to { memory[i + done] == memory[i] }
+    }
+
     count = min(done + distance, length - done)
     memory.copy_items(to - distance, to + done, count)
     done += count
   }
+
+  proof meaning.is_repeat(memory, to, distance, length)
 }

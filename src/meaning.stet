@@ -83,3 +83,12 @@ pub spec fn repeated(done: [u8], distance: Int, count: Int) -> [u8] {
   before = repeated(done, distance, count - 1)
   before + [before.get(before.size - distance) else 0]
 }
+
+// Bytes that each equal the one `distance` before are a repeat, however they were written.
+pub proof fn is_repeat(bytes: [u8], at: Int, distance: Int, count: Int) {
+  require 0 < distance <= at, 0 <= count, at + count <= bytes.size
+  require every i in at..at + count { bytes[i] == bytes[i - distance] }
+  claim bytes[..at + count] == repeated(bytes[..at], distance, count)
+
+  if count > 0 { is_repeat(bytes, at, distance, count - 1) }
+}

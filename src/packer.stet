@@ -17,12 +17,12 @@ pub fn pack(program: [u8]) -> List<u8> fails Refusal {
   claim fails == (program.size > 1 << 31)
 
   // The header's margin is the smallest for the stream that follows it.
-  tested claim if succeeds {
+  claim if succeeds {
     result.load_le32(16) == meaning.margin(result[image.header_size..])
   }
 
   // This holds because the trace checks every byte.
-  tested claim if succeeds { image.load(result) == program }
+  claim if succeeds { image.load(result) == program }
 
   if program.size > max_program_size { fail :too_large }
 

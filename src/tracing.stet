@@ -6,7 +6,7 @@ must not panic
 import masks
 import parallel
 import ./commands { chunk_size }
-import ./meaning
+import ./meaning { gap_needed, is_valid, unpacked, unpacked_size }
 
 // A point between two commands, by the bytes of the stream and of the program that come before it.
 pub data Cut { consumed: Size = 0, written: Size = 0 }
@@ -14,10 +14,10 @@ pub data Cut { consumed: Size = 0, written: Size = 0 }
 // Returns how much memory the stream needs beyond the size of the program, or none if it doesn't
 // unpack to the program. The cuts divide the work, and it's none if they're wrong too.
 pub fn smallest_margin(stream: [u8], program: [u8], cuts: [Cut]) -> Size? {
-  tested claim if result is some(margin) {
-    meaning.is_valid(stream, 0)
-      and meaning.unpacked([], stream) == program
-      and meaning.unpacked_size(stream) == program.size
+  claim if result is some(margin) {
+    is_valid(stream, 0)
+      and unpacked([], stream) == program
+      and unpacked_size(stream) == program.size
       and margin == meaning.margin(stream)
   }
 
@@ -27,22 +27,61 @@ pub fn smallest_margin(stream: [u8], program: [u8], cuts: [Cut]) -> Size? {
 
   // The stream has to start as far above address 0 as the writes ever get ahead of the reads.
   var start = 0
-  for lead in leads { start = max(start, try lead) }
+  for k, lead in leads {
+    invariant 0 <= start <= program.size
+      and is_traced(stream, program, Cut {}, bounds[k].consumed, bounds[k].written, start)
+
+    start = max(start, try lead)
+  }
+
   start + stream.size - program.size
+}
+
+// Whether the commands from a cut up to `consumed` write the program up to `written`, with this
+// greatest lead. It's put in terms of what's left of the stream, so that stretches join up.
+spec fn is_traced(
+  stream: [u8],
+  program: [u8],
+  from: Cut,
+  consumed: Int,
+  written: Int,
+  lead: Int,
+) -> Bool {
+  if from.consumed > stream.size or from.written > program.size { return false }
+  if not (0 <= consumed <= stream.size and 0 <= written <= program.size) { return false }
+
+  (before, after) = (stream[from.consumed..], stream[consumed..])
+  is_valid(before, from.written) == is_valid(after, written)
+    and unpacked(program[..from.written], before) == unpacked(program[..written], after)
+    and from.written + unpacked_size(before) == written + unpacked_size(after)
+    and from.written - from.consumed + gap_needed(before)
+      == max(lead, written - consumed + gap_needed(after))
+    and written - consumed <= lead <= program.size
 }
 
 // Returns the most that `written` exceeds `consumed` by, at the points from one cut to another.
 simd fn greatest_lead(stream: [u8], program: [u8], from: Cut, to: Cut) -> Int? {
+  claim if result is some(most) {
+    is_traced(stream, program, from, to.consumed, to.written, most)
+  }
+
   if from.consumed > stream.size or from.written > program.size { return none }
 
   var consumed = from.consumed, written = from.written, lead = written - consumed
   while consumed < to.consumed {
+    invariant consumed <= stream.size and written <= program.size
+    invariant is_traced(stream, program, from, consumed, written, lead)
+
     if stream.size - consumed > chunk_size and program.size - written >= chunk_size {
-      short = commands.peek(stream[consumed], stream.load_le16(consumed + 1))
+      short = commands.peek(stream[consumed..])
       if short.distance <= written {
         literals = shared_length(stream, consumed + 1, program, written)
         repeated = shared_length(program, written - short.distance, program, written)
         if short.length <= if short.distance == 0 { literals } else { repeated } {
+          if short.distance > 0 {
+            proof meaning.is_repeat(program, written, short.distance, short.length)
+          }
+
           (consumed, written) = (consumed + short.size, written + short.length)
           lead = max(lead, written - consumed)
           continue
@@ -60,6 +99,10 @@ simd fn greatest_lead(stream: [u8], program: [u8], from: Cut, to: Cut) -> Int? {
     }
 
     if source[..command.length] != program[written..][..command.length] { return none }
+    if command.distance > 0 {
+      proof meaning.is_repeat(program, written, command.distance, command.length)
+    }
+
     written += command.length
     lead = max(lead, written - consumed)
   }
@@ -70,6 +113,8 @@ simd fn greatest_lead(stream: [u8], program: [u8], from: Cut, to: Cut) -> Int? {
 // Returns how many bytes at the start of two chunks are equal.
 inline fn shared_length(source: [u8], from: Size, program: [u8], at: Size) -> Size {
   require from + chunk_size <= source.size, at + chunk_size <= program.size
+  claim result <= chunk_size
+  claim every i in at..at + result { program[i] == source[from + i - at] }
 
   masks.bitmask_x16(k => source[from + k] != program[at + k]).trailing_zeros()
 }
