@@ -79,8 +79,9 @@ fn repeat(edit memory: [u8], to: Size, distance: Size, length: Size) {
   var done: Size = 0
   while done < length {
     invariant done <= length and memory[..to] == (old memory)[..to]
-    invariant memory[to + length..] == (old memory)[to + length..]
     invariant every i in to..to + done { memory[i] == memory[i - distance] }
+
+    // What's done is a whole number of periods.
     invariant if done < length {
       every i in to - distance..to { memory[i + done] == memory[i] }
     }
@@ -89,6 +90,4 @@ fn repeat(edit memory: [u8], to: Size, distance: Size, length: Size) {
     memory.copy_items(to - distance, to + done, count)
     done += count
   }
-
-  proof meaning.is_repeat(memory, to, distance, length)
 }

@@ -69,7 +69,6 @@ simd fn greatest_lead(stream: [u8], program: [u8], from: Cut, to: Cut) -> Int? {
 
   var consumed = from.consumed, written = from.written, lead = written - consumed
   while consumed < to.consumed {
-    invariant consumed <= stream.size and written <= program.size
     invariant is_traced(stream, program, from, consumed, written, lead)
 
     if stream.size - consumed > chunk_size and program.size - written >= chunk_size {
@@ -99,10 +98,6 @@ simd fn greatest_lead(stream: [u8], program: [u8], from: Cut, to: Cut) -> Int? {
     }
 
     if source[..command.length] != program[written..][..command.length] { return none }
-    if command.distance > 0 {
-      proof meaning.is_repeat(program, written, command.distance, command.length)
-    }
-
     written += command.length
     lead = max(lead, written - consumed)
   }
