@@ -5,10 +5,10 @@ import parallel
 import cpu/simd512
 import ./commands { Command, Form, min_repeat }
 import ./costs { Costs }
-import ./match_table { Block }
-import ./rows { lanes }
-import ./tracing { Cut }
 import ./image
+import ./match_table { Block, Track }
+import ./rows { Lane, lanes }
+import ./tracing { Cut }
 
 // A stream with room after its end, so that a command can be written before its size is known.
 type Writer { bytes: List<u8> = [], size: Size = 0 }
@@ -20,6 +20,8 @@ type Draft { from: Size, to: Size, writer: Writer, skipped: Size = 0 }
 pub fn cheapest(program: [u8], take blocks: List<Block>) -> (List<u8>, List<Cut>) {
   drafts = draft_all(program, blocks)
   var stream = List<u8>(), cuts = List<Cut>()
+
+  // With room for the header, the stream can become the image where it is.
   stream.reserve_exact(drafts.sum(draft => draft.bytes().size) + image.header_size)
   for draft in drafts {
     if draft.bytes().is_empty() { continue }
@@ -42,8 +44,7 @@ fn draft_all(program: [u8], take blocks: List<Block>) -> List<Draft> {
     Draft { from: block.start, to, writer }
   })
 
-  // The real stream soon meets the draft's. Until it does, it's added to the last draft that's
-  // used.
+  // The real stream soon meets the draft's. Until it does, it's added to the last draft in use.
   var last: Size = 0
   for index in 1..drafts.size {
     drafts.edit_two(last, index, (edit before, edit draft) => {
@@ -93,7 +94,7 @@ simd fn Writer.write_commands(
     cost = ahead[0]
     group = block.group_at(at)
     lane = at % lanes
-    literals = 1 + masks.bitmask_x64(k => ahead[1 + k] +% u8(k + 2) == cost).trailing_zeros()
+    literals = literals_length(ahead)
     near = repeat_length(ahead, :near_repeat)
     far = repeat_length(ahead, :far_repeat)
     if literals <= Form.short_literals.max_length and at + lanes <= program.size {
@@ -105,14 +106,12 @@ simd fn Writer.write_commands(
       at += @write(Command { form: :short_literals, length: literals }, program[at..])
     } else if least.long_literals_end(at) is some(end) {
       at += @write(Command { form: :long_literals, length: end - at }, program[at..])
-    } else if near
-        <= min(block.end_offset(group.near(), lane) - lane, Form.near_repeat.max_length) {
+    } else if near <= longest_repeat(block, group.near(), lane, :near_repeat) {
       distance = block.distance(group.near(), lane)
       room.store_le64(0, Command { form: :near_repeat, length: near, distance }.bits())
       @size += Form.near_repeat.size
       at += near
-    } else if far
-        <= min(block.end_offset(group.longest(), lane) - lane, Form.far_repeat.max_length) {
+    } else if far <= longest_repeat(block, group.longest(), lane, :far_repeat) {
       distance = block.distance(group.longest(), lane)
       room.store_le64(0, Command { form: :far_repeat, length: far, distance }.bits())
       @size += Form.far_repeat.size
@@ -125,6 +124,18 @@ simd fn Writer.write_commands(
   }
 
   at
+}
+
+inline fn longest_repeat(block: Block, track: Track, lane: Lane, form: Form) -> Int {
+  min(block.end_offset(track, lane) - lane, form.max_length)
+}
+
+// The fewest short literals that would end at the right cost, or too many for the form.
+inline fn literals_length(ahead: [u8]) -> Size {
+  require ahead.size > lanes
+
+  rest = ahead[0] -% u8(Form.short_literals.size)
+  1 + masks.bitmask_x64(k => ahead[1 + k] +% u8(1 + k) == rest).trailing_zeros()
 }
 
 // The shortest repeat that would end at the right cost, or one that's too long for the form.

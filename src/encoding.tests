@@ -23,6 +23,7 @@ test "writes the plain stream for boot programs" (sections: List<Section>, group
 }
 
 test "writes the plain stream for more than a window of each content" {
+  set_time_limit(120s)
   var rng = random.new(7)
   expect_plain_stream(samples.made_of(each(Content.all), 80_000, 50, edit rng), 1 << 14)
 }

@@ -17,11 +17,11 @@ Command is cli.Cli
 type OverwritesInput {}
 
 // Room that's never written takes no memory, and lets an image grow into its program where it is.
-const reserved_size = 4 << 20
+const reserved_size = 3 << 20
 
 fn read_all(file: cli.FileOrDash) -> List<u8> {
   var reader = io.reader_or_stdin(file.path()), bytes = List<u8>()
-  bytes.reserve(reserved_size)
+  bytes.reserve_exact(reserved_size)
   while reader.next() is some(piece) { bytes.extend(piece) }
   bytes
 }

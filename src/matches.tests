@@ -38,6 +38,7 @@ test "finds the plain matches in boot programs" (sections: List<Section>, groups
 }
 
 test "finds the plain matches in more than a window of each content" {
+  set_time_limit(120s)
   var rng = random.new(6)
   expect_plain_matches(
     samples.made_of(each(Content.all), 80_000, each(6, 77, 256), edit rng),

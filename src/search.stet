@@ -7,7 +7,7 @@ import cpu/simd512
 import ./chains { Chains, search_depth }
 import ./commands { Form, min_repeat, window_size }
 import ./match_table { Block, Carried, Track, end_offset }
-import ./rows { Lane, Row, lanes }
+import ./rows { Row, lanes }
 import ./sweep
 
 // While this much is left of an earlier position's match, it's used with no search. So a long
@@ -52,7 +52,7 @@ pub fn chains_for(program: [u8], from: Size, to: Size) -> Chains {
   Chains(program, from, to + long_enough)
 }
 
-// Sets the block's groups for the positions `from..to`, and returns what `to` inherits.
+// Sets the block's groups for the positions `from..to`.
 pub simd fn fill(
   edit block: Block,
   program: [u8],

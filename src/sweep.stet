@@ -1,4 +1,4 @@
-// Finds the short matches of every position in the chains at once, without a branch on the data.
+// Finds the short matches of every position in the chains at once, with hardly any branches.
 //
 // Neighbors in a chain have almost the same candidates. So it goes through the entries in order, 64
 // at a time, and copies the bytes at their positions into columns. One vector comparison then tries

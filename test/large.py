@@ -3,6 +3,9 @@
 
 Each image is also unpacked by a second loader, which moves one byte at a time and notes how near
 its writes come to its reads.
+
+Run it by `stet test --thorough --scripts`. Without --thorough it gets a development build, which
+runs vector code a lane at a time, and is too slow to pass.
 """
 import os
 import random
@@ -26,6 +29,7 @@ PLAIN_CHECKSUMS = {
     "two letters": 0xA8243CBC,
     "short runs": 0x81D38384,
     "numbered records": 0x051F11EE,
+    "long runs": 0x38C5E367,
 }
 
 
@@ -75,6 +79,10 @@ def programs(rng):
     yield "short runs", fill(lambda: bytes(rng.randint(40, 94)) + rng.randbytes(1)), SIZE // 10
     yield "numbered records", fill(lambda: block[:90] + rng.randbytes(2)), SIZE // 10
 
+    # Here a block can't guess the matches that it inherits, so several cores make corrections.
+    runs = fill(lambda: bytes([rng.choice(b"ab")]) * rng.randint(500, 20000))
+    yield "long runs", runs, 7 * SIZE // 500
+
 
 def plain_unpack(stream):
     """Returns the program, and the lowest address at which the stream could start."""
@@ -109,7 +117,7 @@ def run(*arguments):
     before = sum(resource.getrusage(resource.RUSAGE_CHILDREN)[:2])
     subprocess.run([os.environ["PROGRAM"], *arguments], check=True, capture_output=True)
     seconds = sum(resource.getrusage(resource.RUSAGE_CHILDREN)[:2]) - before
-    assert seconds < MAX_CPU_SECONDS, f"{arguments[0]} took {seconds:.1f} s"
+    assert seconds < MAX_CPU_SECONDS, f"{arguments[0]} took {seconds:.1f} s (with --thorough?)"
     return seconds
 
 
