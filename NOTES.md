@@ -14,6 +14,7 @@
 ## Other rules
 - An image with bytes after its stream is refused, so it can't be padded to a whole sector.
 - The stream is chosen for its size alone. The margin is the smallest for that stream, and another stream of the same size might need less.
+- A program always packs to the same image, on any processor and any number of cores.
 - An empty program is allowed. Its image is just the header.
 - `pack` and `load` replace an existing output file, but refuse one that's also the named input, with exit code 2.
 - A refused image leaves the output file as it was.

@@ -23,16 +23,29 @@ Build it with `stet build`, which writes tmp/main. Then:
 
 A file can be `-` for standard input or output. The exit code is 1 if an image or a program is refused, and 2 for a wrong command line or a file that can't be read or written.
 
-On 2 MiB, packing took from 0.1 s (zeros or noise) to 1.4 s (random text of two letters), and loading under 10 ms. Packing needs about 30 bytes of memory for each byte of the program, so 256 MiB took 70 s and 8 GB. The format stops at 2 GiB.
+## Speed
+
+On four cores with AVX-512, a 2 MiB program took 7 to 35 ms to pack and 5 to 7 ms to load, including saving the file. The slowest that was found, runs of zeros between copies of one byte, took 160 ms. Packing takes half as long again with only AVX2, and three times as long on one core. `STET_CORES` limits how many it uses.
+
+Packing 2 MiB needed 14 to 28 MB of memory, and loading it 4.5 MB. A large program needs about 5 bytes for each of its own, so 256 MiB took 3 s and 1.3 GB. The format stops at 2 GiB.
+
+bench/make_load.py makes twelve such programs, and bench/time_load.py compares builds on them.
 
 ## How it works
 
 | File in src/ | Its job |
 |-|-|
-| matches.stet | Finds matches through hash chains, in a 64 KiB window, trying 128 candidates at a position |
-| encoding.stet | Chooses the shortest stream that those matches allow, by dynamic programming |
+| chains.stet | Builds hash chains, each laid out in order |
+| search.stet | Finds matches through those chains, in a 64 KiB window, among 128 candidates at a position |
+| sweep.stet | Finds the short matches for 64 positions at once, where searching each would be slower |
+| matches.stet | Shares the search among the cores, in blocks of 128 KiB |
+| match_table.stet | Holds the matches |
+| costs.stet | Finds the least that the rest of the program can cost from each position, by dynamic programming |
+| encoding.stet | Writes the shortest stream, by following those costs |
+| rows.stet | Has helpers for vector code |
 | commands.stet | Writes and reads the stream's commands. Their format is at the top |
-| in_place.stet | Unpacks in place, and traces that to find the margin |
+| in_place.stet | Unpacks in place |
+| tracing.stet | Traces the unpacking, to find the margin and check the stream |
 | image.stet | Checks and loads an image. The header's format is at the top |
 | packer.stet | Puts those together to make an image |
 | meaning.stet | Says what a stream means, for the proofs |
@@ -49,10 +62,11 @@ The margin is small, since no tail of the shortest stream is larger than it woul
 - A good image is refused if it's cut short anywhere, or has any one byte changed. Wider damage is left to CRC-32, which misses about one case in four billion, and is no defense against forgery.
 
 **Checked on every call**
-- An image loads as exactly the program that was packed. `pack` loads each new image, and panics without writing it if it doesn't.
+- An image loads as exactly the program that was packed. `pack` compares what each command would write with the program, and panics without saving the image if they differ. It's proved that an image which passes will load.
 
 **Only tested**
 - That this check always passes, and that the packer doesn't crash: on generated programs, and against a plain machine that moves one byte at a time.
-- That the matches are real, and no encoding of them is shorter, against slow versions that try everything.
+- That the packer finds the same matches and writes the same bytes as the plain versions in src/plain_matches.tests and src/plain_encoding.tests.
+- That those matches are real, and no encoding of them is shorter, against slow versions that try everything.
 - The bound on the margin, the command line, and that an output file is saved whole or not at all.
-- Speed. test/large.py times nine kinds of 2 MiB program, and checks their images with a second loader.
+- Speed. test/large.py times ten kinds of 2 MiB program, and checks their images with a second loader. Run it by `stet test --thorough --scripts`, since without `--thorough` it gets a development build, which is too slow to pass.
