@@ -84,6 +84,43 @@ pub spec fn repeated(done: [u8], distance: Int, count: Int) -> [u8] {
   before + [before.get(before.size - distance) else 0]
 }
 
+// Whether the bytes `from..to` each equal the one `distance` before.
+pub spec fn is_match(program: [u8], from: Int, to: Int, distance: Int) -> Bool {
+  0 < distance <= from
+    and to <= program.size
+    and every i in from..to { program[i] == program[i - distance] }
+}
+
+// Whether the stream's first command is whole, and writes the bytes that the program has at `at`.
+pub spec fn starts_right(stream: [u8], program: [u8], at: Int) -> Bool {
+  step = first_step(stream)
+  if not starts_whole(stream) or at < 0 or at + step.length > program.size { return false }
+  if step.distance > 0 {
+    return is_match(program, at, at + step.length, step.distance)
+  }
+
+  stream[step.size - step.length..step.size] == program[at..at + step.length]
+}
+
+// Whether the stream is whole commands, which write the program's bytes `from..to`.
+pub spec fn writes(stream: [u8], program: [u8], from: Int, to: Int) -> Bool {
+  claim if result { from <= to and (from == to) == stream.is_empty() }
+  claim if result and from < to { to <= program.size }
+  decreases stream.size
+
+  if stream.is_empty() { return from == to }
+  step = first_step(stream)
+  starts_right(stream, program, from)
+    and writes(stream[step.size..], program, from + step.length, to)
+}
+
+// What follows a whole command doesn't change it.
+pub proof fn keeps_first_step(stream: [u8], size: Int) {
+  require 0 <= size <= stream.size
+  claim starts_whole(stream[..size]) == (first_step(stream).size <= size)
+  claim if starts_whole(stream[..size]) { first_step(stream[..size]) == first_step(stream) }
+}
+
 // Bytes that each equal the one `distance` before are a repeat, however they were written.
 pub proof fn is_repeat(bytes: [u8], at: Int, distance: Int, count: Int) {
   require 0 < distance <= at, 0 <= count, at + count <= bytes.size
@@ -91,4 +128,49 @@ pub proof fn is_repeat(bytes: [u8], at: Int, distance: Int, count: Int) {
   claim bytes[..at + count] == repeated(bytes[..at], distance, count)
 
   if count > 0 { is_repeat(bytes, at, distance, count - 1) }
+}
+
+proof fn repeat_is_match(done: [u8], distance: Int, count: Int) {
+  require 0 < distance <= done.size, count >= 0
+  claim done.is_prefix_of(repeated(done, distance, count))
+  claim repeated(done, distance, count).size == done.size + count
+  claim is_match(repeated(done, distance, count), done.size, done.size + count, distance)
+
+  if count > 0 { repeat_is_match(done, distance, count - 1) }
+}
+
+// A valid stream `writes` any program that starts with what it unpacks to.
+pub proof fn valid_stream_writes(done: [u8], stream: [u8], program: [u8]) {
+  require is_valid(stream, done.size), unpacked(done, stream).is_prefix_of(program)
+  claim done.is_prefix_of(program)
+  claim writes(stream, program, done.size, unpacked(done, stream).size)
+  decreases stream.size
+
+  if not stream.is_empty() {
+    step = first_step(stream)
+    if step.distance == 0 {
+      more = done + stream[step.size - step.length..step.size]
+      valid_stream_writes(more, stream[step.size..], program)
+      prove starts_right(stream, program, done.size)
+    } else {
+      repeat_is_match(done, step.distance, step.length)
+      valid_stream_writes(repeated(done, step.distance, step.length), stream[step.size..], program)
+      prove starts_right(stream, program, done.size)
+    }
+  }
+}
+
+// A stream can be cut after any of its commands.
+pub proof fn rest_writes(stream: [u8], size: Int, program: [u8], from: Int, middle: Int, to: Int) {
+  require 0 <= size <= stream.size, writes(stream[..size], program, from, middle)
+  claim writes(stream, program, from, to) == writes(stream[size..], program, middle, to)
+  decreases size
+
+  if size > 0 {
+    keeps_first_step(stream, size)
+    step = first_step(stream)
+    prove stream[..size][step.size..] == stream[step.size..][..size - step.size]
+    rest_writes(stream[step.size..], size - step.size, program, from + step.length, middle, to)
+    prove starts_right(stream, program, from)
+  }
 }

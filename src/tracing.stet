@@ -6,10 +6,17 @@ must not panic
 import masks
 import parallel
 import ./commands { chunk_size }
-import ./meaning { gap_needed, is_valid, unpacked, unpacked_size }
+import ./meaning { gap_needed, is_valid, unpacked, unpacked_size, writes }
 
 // A point between two commands, by the bytes of the stream and of the program that come before it.
 pub data Cut { consumed: Size = 0, written: Size = 0 }
+
+// Whether the cuts are in order, and each comes after commands that write the program up to it.
+pub spec fn are_right(cuts: [Cut], stream: [u8], program: [u8]) -> Bool {
+  (every k in 1..cuts.size { cuts[k - 1].consumed <= cuts[k].consumed }) and every cut in cuts {
+    cut.consumed <= stream.size and writes(stream[..cut.consumed], program, 0, cut.written)
+  }
+}
 
 // Returns how much memory the stream needs beyond the size of the program, or none if it doesn't
 // unpack to the program. The cuts divide the work, and it's none if they're wrong too.
@@ -21,9 +28,20 @@ pub fn smallest_margin(stream: [u8], program: [u8], cuts: [Cut]) -> Size? {
       and margin == meaning.margin(stream)
   }
 
+  // It accepts every valid stream, with no cuts or with any that are right.
+  claim if is_valid(stream, 0) and unpacked([], stream) == program {
+    if are_right(cuts, stream, program) { result is not none }
+  }
+
   bounds = [Cut {}] + cuts + [Cut { consumed: stream.size, written: program.size }]
   leads =
     parallel.filled_by(cuts.size + 1, k => greatest_lead(stream, program, bounds[k], bounds[k + 1]))
+
+  spec is_right =
+    is_valid(stream, 0) and unpacked([], stream) == program and are_right(cuts, stream, program)
+  prove if is_right { are_right(bounds, stream, program) } by {
+    meaning.valid_stream_writes([], stream, program)
+  }
 
   // The stream has to start as far above address 0 as the writes ever get ahead of the reads.
   var start = 0
@@ -31,10 +49,46 @@ pub fn smallest_margin(stream: [u8], program: [u8], cuts: [Cut]) -> Size? {
     invariant 0 <= start <= program.size
       and is_traced(stream, program, Cut {}, bounds[k].consumed, bounds[k].written, start)
 
+    prove if is_right { leads_to(stream, program, bounds[k], bounds[k + 1]) } by {
+      right_cuts_join(stream, program, bounds, k)
+    }
+
     start = max(start, try lead)
   }
 
   start + stream.size - program.size
+}
+
+// Whether the commands between two cuts write the bytes between them.
+spec fn leads_to(stream: [u8], program: [u8], from: Cut, to: Cut) -> Bool {
+  from.consumed <= to.consumed <= stream.size
+    and to.written <= program.size
+    and writes(stream[from.consumed..to.consumed], program, from.written, to.written)
+}
+
+proof fn right_cuts_join(stream: [u8], program: [u8], cuts: [Cut], k: Int) {
+  require are_right(cuts, stream, program), 0 <= k < cuts.size - 1
+  claim leads_to(stream, program, cuts[k], cuts[k + 1])
+
+  (from, to) = (cuts[k], cuts[k + 1])
+  prove stream[..to.consumed][..from.consumed] == stream[..from.consumed]
+  meaning.rest_writes(stream[..to.consumed], from.consumed, program, 0, from.written, to.written)
+}
+
+proof fn takes_a_step(stream: [u8], program: [u8], from: Cut, to: Cut) {
+  require leads_to(stream, program, from, to), from.consumed < to.consumed
+
+  spec step = meaning.first_step(stream[from.consumed..])
+  claim meaning.starts_right(stream[from.consumed..], program, from.written)
+  claim from.consumed + step.size <= to.consumed and from.written + step.length <= to.written
+  claim writes(
+    stream[from.consumed + step.size..to.consumed],
+    program,
+    from.written + step.length,
+    to.written,
+  )
+
+  meaning.keeps_first_step(stream[from.consumed..], to.consumed - from.consumed)
 }
 
 // Whether the commands from a cut up to `consumed` write the program up to `written`, with this
@@ -65,11 +119,20 @@ simd fn greatest_lead(stream: [u8], program: [u8], from: Cut, to: Cut) -> Int? {
     is_traced(stream, program, from, to.consumed, to.written, most)
   }
 
+  claim if leads_to(stream, program, from, to) { result is not none }
+
   if from.consumed > stream.size or from.written > program.size { return none }
 
   var consumed = from.consumed, written = from.written, lead = written - consumed
   while consumed < to.consumed {
     invariant is_traced(stream, program, from, consumed, written, lead)
+    invariant if leads_to(stream, program, from, to) {
+      leads_to(stream, program, Cut { consumed, written }, to)
+    }
+
+    proof if leads_to(stream, program, from, to) {
+      takes_a_step(stream, program, Cut { consumed, written }, to)
+    }
 
     if stream.size - consumed > chunk_size and program.size - written >= chunk_size {
       short = commands.peek(stream[consumed..])

@@ -1,5 +1,7 @@
+import ./commands { Command, Form, window_size }
+import ./in_place
 import ./plain_machine
-import ./samples { Step }
+import ./samples { Step, bytes_of }
 
 test "margins, worked by hand" {
   expect smallest_margin([], "", []) == 0
@@ -36,6 +38,29 @@ test "the margin is enough for the plain machine, and a byte less isn't" (
   margin = smallest_margin(stream, program, cuts) else panic("the stream is right")
   expect plain_machine.run(stream, program.size + margin) == program
   expect plain_machine.run(stream, program.size + margin - 1) fails _
+}
+
+fn with_noise(command: Command) -> List<u8> {
+  bytes_of(command) + samples.noise(command.packed_size() - command.form.size)
+}
+
+// The steps above are never longer than 258 bytes, or farther back than 256.
+test "the trace and the loader take each form at its limits, after a whole window" {
+  form = each(Form.all)
+  length = each(form.min_length, form.max_length)
+  distance = if form.is_literals() { 0 } else { each(1, 257, form.max_distance) }
+  window = with_noise(Command { form: :long_literals, length: window_size })
+  ending = with_noise(Command { form: :short_literals, length: 20 })
+  stream = concat([window, with_noise(Command { form, length, distance }), ending])
+  program = plain_machine.run(stream, 3 * window_size)
+
+  cut = Cut { consumed: window.size, written: window_size }
+  margin = smallest_margin(stream, program, [cut]) else panic("the stream is right")
+  expect plain_machine.run(stream, program.size + margin - 1) fails _
+
+  start = program.size + margin - stream.size
+  var memory = List.filled(start, u8(0)) + stream
+  expect in_place.unpack(edit memory, start) == program.size and memory.starts_with(program)
 }
 
 test "any other program is noticed" (steps: List<Step>, spacing: u8, at: u16) {
