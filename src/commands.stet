@@ -37,6 +37,12 @@ pub fn Command.packed_size(self) -> Size {
   @form.size + if @form.is_literals() { @length } else { 0 }
 }
 
+// Whether the format reads these bytes as this command.
+pub spec fn Command.is_spelled_by(self, bytes: [u8]) -> Bool {
+  step = meaning.first_step(bytes)
+  step.size == @packed_size() and step.length == @length and step.distance == @distance
+}
+
 const long_literals_tag: u8 = 0x3f
 const far_repeat_tag: u8 = 0x40
 const long_repeat_tag: u8 = 0x7f
@@ -57,16 +63,17 @@ pub inline fn Command.bits(self) -> u64 {
   }
 }
 
+// Every command reads back as it was written, whatever follows it.
+pub proof fn reads_back(command: Command, stream: [u8]) {
+  require command.bits().le_bytes()[..command.form.size].is_prefix_of(stream)
+  claim command.is_spelled_by(stream)
+}
+
 // Returns the stream's first command, or none if the stream ends before it or its literals do.
 pub inline fn first(stream: [u8]) -> Command? {
   claim (result is not none) == meaning.starts_whole(stream)
   claim if result is some(command) { 0 < command.packed_size() <= stream.size }
-  claim if result is some(command) {
-    step = meaning.first_step(stream)
-    command.packed_size() == step.size
-      and command.length == step.length
-      and command.distance == step.distance
-  }
+  claim if result is some(command) { command.is_spelled_by(stream) }
 
   tag = try stream.first()
   command = if tag >= near_repeat_tag {
