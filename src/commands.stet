@@ -12,6 +12,7 @@ must not panic
 import ./meaning
 
 pub const window_size = 65_536
+pub const near_window = 4096
 pub const min_repeat = 3
 pub const max_length = 65_538
 
@@ -19,7 +20,7 @@ pub const max_length = 65_538
 pub table Form   | size: Size | min_length: Size | max_length: Size | max_distance: Size {
   short_literals | 1          | 1                | 63               | 0
   long_literals  | 3          | 1                | 65_536           | 0
-  near_repeat    | 2          | min_repeat       | 10               | 4096
+  near_repeat    | 2          | min_repeat       | 10               | near_window
   far_repeat     | 3          | min_repeat       | 65               | window_size
   long_repeat    | 5          | min_repeat       | max_length       | window_size
 }

@@ -91,6 +91,22 @@ pub spec fn is_match(program: [u8], from: Int, to: Int, distance: Int) -> Bool {
     and every i in from..to { program[i] == program[i - distance] }
 }
 
+// The first position from `at` on whose byte differs from the one `distance` before.
+pub spec fn match_end(program: [u8], at: Int, distance: Int) -> Int {
+  opaque
+
+  claim at <= result <= max(at, program.size)
+  claim if 0 < distance <= at <= program.size { is_match(program, at, result, distance) }
+  claim if 0 < distance <= at and result < program.size {
+    program[result] != program[result - distance]
+  }
+
+  decreases program.size - at
+
+  if at >= program.size or program.get(at) != program.get(at - distance) { return at }
+  match_end(program, at + 1, distance)
+}
+
 // Whether the stream's first command is whole, and writes the bytes that the program has at `at`.
 pub spec fn starts_right(stream: [u8], program: [u8], at: Int) -> Bool {
   step = first_step(stream)

@@ -8,6 +8,7 @@ pub type Lane = masks.Lane64
 
 pub inline fn load(bytes: [u8], at: Size) -> Row {
   require at + lanes <= bytes.size
+  claim every k in 0..lanes { result[k] == bytes[at + k] }
 
   var row = [u8(0); lanes]
   for k in 0..lanes { row[k] = bytes[at + k] }
@@ -48,6 +49,8 @@ pub inline fn up_to(lane: Lane) -> u64 { u64.max_value() >> (lanes - 1 - lane) }
 
 // The mask of the lanes from this one on. It may be before the first lane, or after the last.
 pub inline fn from(lane: Int) -> u64 {
+  claim every k in 0..lanes { has_bit(result, k) == (k >= lane) }
+
   if lane >= lanes { 0 } else { u64.max_value() <<% max(lane, 0) }
 }
 

@@ -5,7 +5,7 @@
 import masks
 import cpu/simd512
 import ./chains { Chains, search_depth }
-import ./commands { Form, min_repeat, window_size }
+import ./commands { min_repeat, near_window, window_size }
 import ./match_table { Block, Carried, Track, end_offset }
 import ./rows { Row, lanes }
 import ./sweep
@@ -13,8 +13,6 @@ import ./sweep
 // While this much is left of an earlier position's match, it's used with no search. So a long
 // stretch of repetitive input isn't compared again at each position, which would be quadratic.
 const long_enough = 96
-
-const near_window = Form.near_repeat.max_distance
 
 // With less of a match left than this, `next_chance` costs more than the searches that it spares.
 const worth_skipping = 8
@@ -61,6 +59,8 @@ pub simd fn fill(
   to: Size,
   inherited: Carried,
 ) {
+  proved require chains.are_of(program) and chains.end() >= min(to, program.size - 2)
+
   simd512.enable()
   var near = Best(program, from, inherited.near), longest = Best(program, from, inherited.longest)
   var swept = List<u32>(), excess_work: Size = 0
