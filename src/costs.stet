@@ -147,7 +147,7 @@ inline fn short_literals(next: Row) -> Row {
   for k in 0..lanes { costs[k] = next[k] + u8(k) }
 
   // The first lane can't reach the next group, but two commands can, for one byte more.
-  cheapest = rows.shifted(rows.running(costs, 255, (a, b) => min(a, b)), 1, level + 1)
+  cheapest = rows.shifted(rows.running(costs, :least), 1, level + 1)
   for k in 0..lanes {
     costs[k] = cheapest[k] + u8(Form.short_literals.size + lanes - k)
   }

@@ -122,7 +122,7 @@ pub inline fn Block.end_offsets(self, track: Track) -> Row {
     is_change[k] = if ((track.changes & ~1) >> k) & 1 == 1 { 1 } else { 0 }
   }
 
-  entries = rows.running(is_change, 0, (a, b) => a + b)
+  entries = rows.running(is_change, :sum)
   ends = rows.load(@ends, track.first)
   for k in 0..lanes { offsets[k] = ends[entries[k] % lanes] }
   offsets

@@ -23,6 +23,10 @@ pub inline fn store(edit bytes: [u8], at: Size, row: Row) {
 
 // Moves each byte to a later lane, and fills the first lanes.
 pub inline fn shifted(row: Row, count: Size, fill: u8) -> Row {
+  claim every k in 0..lanes {
+    result[k] == if k >= count { row[k - count] } else { fill }
+  }
+
   var moved = [u8(0); lanes]
   for k in 0..lanes {
     moved[k] = if k >= count { row[k - count] } else { fill }
@@ -31,18 +35,64 @@ pub inline fn shifted(row: Row, count: Size, fill: u8) -> Row {
   moved
 }
 
-// Combines each lane with all those before it, as for a running sum or maximum.
-pub inline fn running(row: Row, identity: u8, combine: fn(u8, u8) -> u8) -> Row {
+pub table Operation | identity: u8 {
+  sum               | 0
+  least             | 255
+  greatest          | 0
+}
+
+pub inline fn Operation.apply(self, a: u8, b: u8) -> u8 {
+  match self {
+    :sum => a +% b
+    :least => min(a, b)
+    :greatest => max(a, b)
+  }
+}
+
+// Combines each lane with all those before it. A sum is modulo 256.
+pub inline fn running(row: Row, operation: Operation) -> Row {
+  claim result[0] == row[0]
+  claim every k in 1..lanes { result[k] == operation.apply(result[k - 1], row[k]) }
+
   var totals = row
   for step in 0..6 {
-    earlier = shifted(totals, 1 << step, identity)
-    for k in 0..lanes { totals[k] = combine(totals[k], earlier[k]) }
+    invariant every k in 0..lanes {
+      totals[k] == combined(row, operation, k + 1 - (1 << step), k + 1)
+    }
+
+    earlier = shifted(totals, 1 << step, operation.identity)
+    for k in 0..lanes { totals[k] = operation.apply(totals[k], earlier[k]) }
+    prove every k in 0..lanes {
+      totals[k] == combined(row, operation, k + 1 - 2 * (1 << step), k + 1)
+    } by {
+      stretches_join(row, operation, k + 1 - 2 * (1 << step), k + 1 - (1 << step), k + 1)
+    }
+  }
+
+  prove every k in 0..lanes { totals[k] == combined(row, operation, 0, k + 1) } by {
+    stretches_join(row, operation, k + 1 - lanes, 0, k + 1)
   }
 
   totals
 }
 
-expect running([1; lanes], 0, (a, b) => a + b)[..] == List.filled_by(lanes, k => u8(k + 1))
+spec fn combined(row: Row, operation: Operation, from: Int, to: Int) -> u8 {
+  decreases to
+
+  if to <= max(from, 0) { return operation.identity }
+  operation.apply(combined(row, operation, from, to - 1), row.get(to - 1) else 0)
+}
+
+proof fn stretches_join(row: Row, operation: Operation, from: Int, middle: Int, to: Int) {
+  require from <= middle <= to
+  claim combined(row, operation, from, to)
+    == operation.apply(combined(row, operation, middle, to), combined(row, operation, from, middle))
+  decreases to - middle
+
+  if middle < to { stretches_join(row, operation, from, middle, to - 1) }
+}
+
+expect running([1; lanes], :sum)[..] == List.filled_by(lanes, k => u8(k + 1))
 
 // The mask of this lane and those before it.
 pub inline fn up_to(lane: Lane) -> u64 { u64.max_value() >> (lanes - 1 - lane) }

@@ -115,7 +115,7 @@ inline fn Best.start_from(edit self, short: sweep.Matches) -> u64 {
 
 // Returns the end of the match that each lane inherits.
 inline fn Best.inherited_ends(self, start: Size) -> Row {
-  rows.running(rows.shifted(@ends, 1, end_offset(@carried.end, start)), 0, (a, b) => max(a, b))
+  rows.running(rows.shifted(@ends, 1, end_offset(@carried.end, start)), :greatest)
 }
 
 // The sweep looks at every position, even where a match is `long_enough`.
