@@ -16,6 +16,9 @@ pub const near_window = 4096
 pub const min_repeat = 3
 pub const max_length = 65_538
 
+// The header's sizes have 32 bits, and a stream can be a little larger than its program.
+pub const max_program_size = 1 << 31
+
 // The five ways to write a command. `size` leaves out the literal bytes that follow it.
 pub table Form   | size: Size | min_length: Size | max_length: Size | max_distance: Size {
   short_literals | 1          | 1                | 63               | 0

@@ -2,7 +2,8 @@
 // for the cheapest form. Most positions only have what's left of the previous one's match, which
 // has the same end and distance, so just the changes are stored. Ends never move back.
 import masks
-import ./commands { min_repeat }
+import ./commands { min_repeat, near_window, window_size }
+import ./meaning
 import ./rows { Lane, Row, lanes }
 
 part proofs/match_table
@@ -10,11 +11,102 @@ part proofs/match_table
 // The distances of the matches that a position inherits. Their ends follow from the program.
 pub data Carried { near: Size? = none, longest: Size? = none }
 
+// Whether a position can inherit these distances.
+pub spec fn Carried.fits(self, at: Int) -> Bool {
+  (if @near is some(distance) { 0 < distance <= min(near_window, at) })
+    and if @longest is some(distance) { 0 < distance <= min(window_size, at) }
+}
+
+// What the table says of a position, for the proofs. With fewer than three bytes it's no match.
+pub spec data Match { end: Int, distance: Int }
+
+// Whether it's no match, or else repeats earlier bytes from `at` until one differs.
+pub spec fn Match.is_real(self, program: [u8], at: Int, window: Int) -> Bool {
+  0 < @distance <= window
+    and @end <= program.size
+    and (@end < at + min_repeat
+      or (@distance <= at and @end == meaning.match_end(program, at, @distance)))
+}
+
+// The same, except that it may stop sooner.
+pub spec fn Match.is_true(self, program: [u8], at: Int, window: Int) -> Bool {
+  0 < @distance <= window
+    and @end <= program.size
+    and (@end < at + min_repeat or meaning.is_match(program, at, @end, @distance))
+}
+
+pub spec fn are_real(matches: [Match], program: [u8], start: Int, window: Int) -> Bool {
+  opaque
+  every lane, found in matches { found.is_real(program, start + lane, window) }
+}
+
+// Whether no end is before an earlier lane's, and any that's far off is the last one.
+pub spec fn never_fall(matches: [Match], start: Int) -> Bool {
+  opaque
+  matches.size == lanes and every lane in 0..lanes {
+    matches[lane].end >= start
+      and (matches[lane].end < start + far_off or matches[lane].end == matches[lanes - 1].end)
+      and every earlier in 0..lane { matches[earlier].end <= matches[lane].end }
+  }
+}
+
+// The matches of a group's positions.
+pub spec data Found { near: List<Match>, longest: List<Match> }
+  where near.size == lanes, longest.size == lanes
+
+pub spec fn Found.is_real(self, program: [u8], start: Int) -> Bool {
+  are_real(@near, program, start, near_window) and are_real(@longest, program, start, window_size)
+}
+
+pub spec fn Found.is_true(self, program: [u8], start: Int) -> Bool {
+  opaque
+  every lane in 0..lanes {
+    @near[lane].is_true(program, start + lane, near_window)
+      and @longest[lane].is_true(program, start + lane, window_size)
+  }
+}
+
+// Whether these groups, from the program's start, have true matches whose ends never move back.
+pub spec fn are_true(found: [Found], program: [u8]) -> Bool {
+  (every index in 0..found.size { found[index].is_true(program, index * lanes) })
+    and every index in 1..found.size { found[index].follows(found[index - 1], index * lanes) }
+}
+
+// Whether the group at `start` has what's left of the matches in the one before it, or better.
+pub spec fn Found.follows(self, before: Found, start: Int) -> Bool {
+  (near, longest) = (before.near[lanes - 1], before.longest[lanes - 1])
+  (near.end < start + min_repeat or near.end <= @near[0].end)
+    and (longest.end < start + min_repeat or longest.end <= @longest[0].end)
+}
+
+// Whether the group at `start` has the matches at these distances, or better.
+pub spec fn Found.continues(self, carried: Carried, program: [u8], start: Int) -> Bool {
+  (if carried.near is some(distance) {
+    meaning.match_end(program, start, distance) <= @near[0].end
+  })
+    and if carried.longest is some(distance) {
+      meaning.match_end(program, start, distance) <= @longest[0].end
+    }
+}
+
+// Whether the group that ends at `end` leaves matches at just these distances.
+pub spec fn Found.hands_on(self, carried: Carried, end: Int) -> Bool {
+  (near, longest) = (@near[lanes - 1], @longest[lanes - 1])
+  (if near.end >= end + min_repeat { carried.near == near.distance } else { carried.near is none })
+    and if longest.end >= end + min_repeat {
+      carried.longest == longest.distance
+    } else {
+      carried.longest is none
+    }
+}
+
 // An end is stored as its offset from the start of its group, or as this if that's too large. Then
 // it's the group's `reach`, since nothing replaces a match while it has that far to go.
 pub const far_off: u8 = 255
 
 pub inline fn end_offset(end: Int, start: Size) -> u8 { u8((end - start).clamp(0, far_off)) }
+
+pub spec fn offset_of(end: Int, start: Int) -> Int { max(min(end - start, far_off), 0) }
 
 // One kind of match over a group. It has an entry for each bit of `changes`, from `first` on.
 pub data Track { changes: u64, first: Size }
@@ -47,24 +139,92 @@ pub type Block {
   pub readonly end: Size,
   groups: List<Group>,
   pub readonly entries: Entries = Entries {},
+  pub readonly found: ProofOnly<List<Found>> = proof_only([]),  // in the groups that have been set
+}
+  claim @start % lanes == 0 and @start <= @end
+  claim @found.size <= @groups.size == (@end - @start).ceil_div(lanes)
+  claim every index in 0..@found.size {
+    @entries.hold(@groups[index], @start + index * lanes, @found[index])
+  }
+
+// The index of the group that has this position.
+pub spec fn Block.index(self, at: Int) -> Int { (at - @start) / lanes }
+
+// Whether the matches in the groups `first..last` are real, and their ends never move back.
+pub spec fn Block.is_right(self, program: [u8], first: Int, last: Int) -> Bool {
+  0 <= first
+    and last <= @found.size
+    and (every index in first..last { @found[index].is_real(program, @start + index * lanes) })
+    and every index in first + 1..last {
+      @found[index].follows(@found[index - 1], @start + index * lanes)
+    }
+}
+
+// The groups of the first blocks.
+pub spec fn all_found(blocks: [Block], count: Int) -> [Found] {
+  if not (0 < count <= blocks.size) { return [] }
+  all_found(blocks, count - 1) + blocks[count - 1].found
+}
+
+// Whether all of its groups are set, and are the same as in a list for the whole program.
+pub spec fn Block.is_part_of(self, found: [Found]) -> Bool {
+  @found.size == (@end - @start).ceil_div(lanes)
+    and @start / lanes + @found.size <= found.size
+    and every index in 0..@found.size { found[@start / lanes + index] == @found[index] }
+}
+
+// Whether the blocks divide a program evenly, apart from the last.
+pub spec fn divide(blocks: [Block], size: Int, block_size: Int) -> Bool {
+  block_size > 0
+    and block_size % lanes == 0
+    and blocks.size == size.ceil_div(block_size)
+    and every index, block in blocks {
+      block.start == index * block_size and block.end == min(block.start + block_size, size)
+    }
 }
 
 pub fn Block.new(start: Size, end: Size) -> Block {
   require start % lanes == 0, start <= end
+  claim result.start == start and result.end == end
+  claim result.entries.count == 0 and result.found.is_empty()
 
   Block { start, end, groups: List.filled((end - start).ceil_div(lanes), Group {}) }
 }
 
-pub inline fn Block.group_at(self, at: Size) -> Group { @groups[Size(at - @start) / lanes] }
+pub inline fn Block.group_at(self, at: Size) -> Group {
+  claim if @index(at) < @found.size { @entries.hold(result, at - at % lanes, @found[@index(at)]) }
+
+  @groups[Size(at - @start) / lanes]
+}
 
 // Sets the group at `start`. Its tracks must have been added one after the other.
-pub inline fn Block.set_group(edit self, start: Size, near: Track, longest: Track, reach: Size) {
+pub inline fn Block.set_group(
+  edit self,
+  start: Size,
+  near: Track,
+  longest: Track,
+  reach: Size,
+  found: ProofOnly<Found>,
+) {
+  spec index = (old self).index(start)
+  proved require start >= @start and start % lanes == 0 and index <= @found.size
+  proved require @entries.store(near, start, found.near)
+    and @entries.store(longest, start, found.longest)
+  proved require longest.first == near.first + near.changes.count_ones()
+  proved require reach == found.longest[lanes - 1].end
+  claim @found.size == max(old @found.size, index + 1) and @found[index] == found
+  claim every other in 0..old @found.size { other == index or @found[other] == (old @found)[other] }
+
   @groups[Size(start - @start) / lanes] = Group {
     near_changes: near.changes,
     longest_changes: longest.changes,
     first: u32(near.first),
     reach: u32(reach),
   }
+
+  @found = proof_only(
+    if index < @found.size { @found.with_item_at(index, found) } else { @found + [found] }
+  )
 }
 
 // Adds a track with a new match in each lane of `changes`. Before those it has the inherited one.
@@ -75,7 +235,14 @@ pub inline fn Block.add_track(
   ends: Row,
   distance: fn(Lane) -> Size,
 ) -> Track {
-  @entries.add(inherited_distance, changes, ends, distance)
+  track = @entries.add(inherited_distance, changes, ends, distance)
+  prove every index in 0..@found.size {
+    @entries.hold(@groups[index], @start + index * lanes, @found[index])
+  } by {
+    group_is_kept(old @entries, @entries, @groups[index], @start + index * lanes, @found[index])
+  }
+
+  track
 }
 
 pub spec fn Entries.has(self, track: Track) -> Bool {
@@ -90,6 +257,20 @@ pub spec fn Entries.end(self, track: Track, lane: Int) -> Int {
 
 pub spec fn Entries.distance(self, track: Track, lane: Int) -> Int {
   (@distances_less_one.get(track.first + rank(track.changes, lane + 1) - 1) else 0) + 1
+}
+
+pub spec fn Entries.store(self, track: Track, start: Int, matches: [Match]) -> Bool {
+  @has(track) and matches.size == lanes and never_fall(matches, start) and every lane in 0..lanes {
+    @end(track, lane) == offset_of(matches[lane].end, start)
+      and @distance(track, lane) == matches[lane].distance
+  }
+}
+
+pub spec fn Entries.hold(self, group: Group, start: Int, found: Found) -> Bool {
+  opaque
+  @store(group.near(), start, found.near)
+    and @store(group.longest(), start, found.longest)
+    and group.reach == found.longest[lanes - 1].end
 }
 
 // Whether these have all the entries that there were before.
@@ -119,7 +300,9 @@ inline fn Entries.add(
   ends: Row,
   distance: fn(Lane) -> Size,
 ) -> Track {
-  claim @extend(old self) and result.first == old @count and @count <= old @count + lanes
+  claim @extend(old self)
+    and result.first == old @count
+    and @count == result.first + result.changes.count_ones()
   claim @have_added(result, changes, ends)
   claim has_bit(changes, 0) or @distance(result, 0) == inherited_distance
   claim every lane in 0..lanes {
@@ -205,6 +388,15 @@ pub inline fn Block.distance(self, track: Track, lane: Lane) -> Size {
 
 // Returns what the group that ends at `end` hands on.
 pub fn Block.carried_past(self, end: Size) -> Carried {
+  proved require @start <= end <= @end and @index(end + lanes - 1) <= @found.size
+  claim if end == @start {
+    result == Carried {}
+  } else {
+    @found[@index(end - 1)].hands_on(result, end.round_up(lanes))
+  }
+
+  claim never panics
+
   if end == @start { return Carried {} }
   group = @group_at(end - 1)
   Carried { near: @carried_by(group.near()), longest: @carried_by(group.longest()) }

@@ -107,6 +107,18 @@ pub spec fn match_end(program: [u8], at: Int, distance: Int) -> Int {
   match_end(program, at + 1, distance)
 }
 
+// What's left of a match is a match too.
+pub proof fn rest_ends_alike(program: [u8], at: Int, later: Int, distance: Int) {
+  require at <= later <= match_end(program, at, distance)
+  claim match_end(program, later, distance) == match_end(program, at, distance)
+  decreases later - at
+
+  if at < later {
+    unfold match_end(program, at, distance)
+    rest_ends_alike(program, at + 1, later, distance)
+  }
+}
+
 // Whether the stream's first command is whole, and writes the bytes that the program has at `at`.
 pub spec fn starts_right(stream: [u8], program: [u8], at: Int) -> Bool {
   step = first_step(stream)

@@ -1,13 +1,11 @@
 // Turns a program into a boot image.
 import crc
+import ./commands { max_program_size }
 import ./encoding
 import ./image { Header }
 import ./matches
 import ./meaning
 import ./tracing
-
-// The header's sizes have 32 bits, and a stream can be a little larger than its program.
-const max_program_size = 1 << 31
 
 pub table Refusal | message: LogLine {
   too_large       | "an image can't hold a program of more than 2 GiB"

@@ -114,11 +114,17 @@ pub fn as_blocks(all: [Found], block_size: Size) -> List<Block> {
       group = all[start..].first_items(lanes)
       (near, _) = add_track(edit block, start, group.map(found => found.near))
       (longest, reach) = add_track(edit block, start, group.map(found => found.longest))
-      block.set_group(start, near, longest, reach)
+      block.set_group(start, near, longest, reach, unproved())
     }
 
     block
   })
+}
+
+// No proof is about these tables.
+fn unproved() -> ProofOnly<match_table.Found> {
+  spec no_matches = range_list(0, lanes).map(_ => match_table.Match { end: 0, distance: 1 })
+  proof_only(match_table.Found { near: no_matches, longest: no_matches })
 }
 
 // Also returns where the last match ends.

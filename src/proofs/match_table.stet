@@ -44,3 +44,29 @@ proof fn entry_is_in_track(track: Track, lane: Lane) {
   rank_grows(track.changes, 1, lane + 1)
   rank_grows(track.changes, lane + 1, lanes)
 }
+
+pub proof fn track_is_kept(
+  before: Entries,
+  after: Entries,
+  track: Track,
+  start: Int,
+  matches: [Match],
+) {
+  require after.extend(before), before.store(track, start, matches)
+  claim after.store(track, start, matches)
+
+  prove every lane in 0..lanes {
+    after.end(track, lane) == before.end(track, lane)
+      and after.distance(track, lane) == before.distance(track, lane)
+  } by {
+    entry_is_in_track(track, lane)
+  }
+}
+
+proof fn group_is_kept(before: Entries, after: Entries, group: Group, start: Int, found: Found) {
+  require after.extend(before), before.hold(group, start, found)
+  claim after.hold(group, start, found)
+
+  track_is_kept(before, after, group.near(), start, found.near)
+  track_is_kept(before, after, group.longest(), start, found.longest)
+}
