@@ -13,6 +13,7 @@ import cpu/simd512
 import ./commands { Form, min_repeat }
 import ./match_table { Block, Group }
 import ./rows { Row, lanes }
+import ./shortest
 
 // The cost of a position less that of a later one, given the low bytes of two that are close.
 inline fn difference(cost: u8, other: u8) -> Int { Int(i8.wrap(cost -% other)) }

@@ -60,7 +60,10 @@ pub spec fn Found.is_real(self, program: [u8], start: Int) -> Bool {
 
 pub spec fn Found.is_true(self, program: [u8], start: Int) -> Bool {
   opaque
-  every lane in 0..lanes {
+
+  claim if result { never_fall(@near, start) and never_fall(@longest, start) }
+
+  never_fall(@near, start) and never_fall(@longest, start) and every lane in 0..lanes {
     @near[lane].is_true(program, start + lane, near_window)
       and @longest[lane].is_true(program, start + lane, window_size)
   }
@@ -174,13 +177,13 @@ pub spec fn Block.is_part_of(self, found: [Found]) -> Bool {
 }
 
 // Whether the blocks divide a program evenly, apart from the last.
-pub spec fn divide(blocks: [Block], size: Int, block_size: Int) -> Bool {
-  block_size > 0
-    and block_size % lanes == 0
-    and blocks.size == size.ceil_div(block_size)
-    and every index, block in blocks {
-      block.start == index * block_size and block.end == min(block.start + block_size, size)
-    }
+pub spec fn divide(blocks: [Block], size: Int) -> Bool {
+  block_size = (blocks.first()?.end else 0).round_up(lanes)
+  (blocks.last()?.end else 0) == size and every index, block in blocks {
+    block.start == index * block_size
+      and block.start < block.end == min(block.start + block_size, size)
+      and (index == 0 or block.start == blocks[index - 1].end)
+  }
 }
 
 pub fn Block.new(start: Size, end: Size) -> Block {
@@ -268,6 +271,11 @@ pub spec fn Entries.store(self, track: Track, start: Int, matches: [Match]) -> B
 
 pub spec fn Entries.hold(self, group: Group, start: Int, found: Found) -> Bool {
   opaque
+
+  claim if result {
+    never_fall(found.near, start) and never_fall(found.longest, start)
+  }
+
   @store(group.near(), start, found.near)
     and @store(group.longest(), start, found.longest)
     and group.reach == found.longest[lanes - 1].end

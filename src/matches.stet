@@ -22,7 +22,7 @@ pub fn find(program: [u8], block_size: Size = best_block_size) -> List<Block> {
   require program.size <= max_program_size
   require 0 < block_size <= best_block_size, block_size % lanes == 0
   spec found = match_table.all_found(result, result.size)
-  claim match_table.divide(result, program.size, block_size)
+  claim match_table.divide(result, program.size)
   claim found.size == program.size.ceil_div(lanes)
     and every block in result { block.is_part_of(found) }
 
@@ -60,6 +60,7 @@ pub fn find(program: [u8], block_size: Size = best_block_size) -> List<Block> {
   }
 
   proof drafts_join(corrected, blocks, program, block_size)
+  proof joined_blocks_divide(blocks, program, block_size)
   proof joined_blocks_are_true(blocks, program, block_size, count)
   blocks
 }

@@ -107,6 +107,7 @@ proof fn blocks_join(before: Block, draft: Draft, program: [u8], end: Int) {
 
 proof fn real_matches_are_true(found: Found, seen: [u8], program: [u8], start: Int) {
   require seen.is_prefix_of(program), found.is_real(seen, start)
+  require match_table.never_fall(found.near, start), match_table.never_fall(found.longest, start)
   claim found.is_true(program, start)
 
   prove every lane in 0..lanes {
@@ -166,4 +167,12 @@ proof fn joined_blocks_are_true(blocks: [Block], program: [u8], block_size: Int,
       if index == before.size { prove blocks[count - 2].is_part_of(before) }
     }
   }
+}
+
+proof fn joined_blocks_divide(blocks: [Block], program: [u8], block_size: Int) {
+  require are_joined(blocks, program, block_size), block_size > 0, block_size % lanes == 0
+  require blocks.size == program.size.ceil_div(block_size)
+  claim match_table.divide(blocks, program.size)
+
+  if blocks.size > 1 { prove blocks[0].end == block_size }
 }
