@@ -5,7 +5,8 @@ import ./samples { Piece, Section }
 
 fn expect_plain_costs(program: [u8], block_size: Size) {
   all = plain_matches.find(program)
-  found = find(plain_matches.as_blocks(all, block_size), program.size)
+  blocks = plain_matches.as_blocks(all, block_size)
+  found = find(blocks, program.size, proof_only(shortest.problem_of(blocks, program)))
   for at, cost in reverse plain_encoding.least_costs(all) {
     expect found.low_bytes[at] == cost % 256
   }

@@ -3,11 +3,12 @@
 import masks
 import parallel
 import cpu/simd512
-import ./commands { Command, Form, min_repeat }
+import ./commands { Command, Form, max_program_size, min_repeat }
 import ./costs { Costs }
 import ./image
 import ./match_table { Block, Track }
 import ./rows { Lane, lanes }
+import ./shortest { problem_of }
 import ./tracing { Cut }
 
 // A stream with room after its end, so that a command can be written before its size is known.
@@ -18,6 +19,9 @@ type Draft { from: Size, to: Size, writer: Writer, skipped: Size = 0 }
 
 // Also returns some points between commands, which divide the stream into about a block each.
 pub fn cheapest(program: [u8], take blocks: List<Block>) -> (List<u8>, List<Cut>) {
+  proved require program.size <= max_program_size and problem_of(blocks, program).is_in(blocks)
+  proved require problem_of(blocks, program).is_sound()
+
   drafts = draft_all(program, blocks)
   var stream = List<u8>(), cuts = List<Cut>()
 
@@ -37,7 +41,10 @@ pub fn cheapest(program: [u8], take blocks: List<Block>) -> (List<u8>, List<Cut>
 
 // Each block is written on any core, as if a command started where it does.
 fn draft_all(program: [u8], take blocks: List<Block>) -> List<Draft> {
-  least = costs.find(blocks, program.size)
+  proved require program.size <= max_program_size and problem_of(blocks, program).is_in(blocks)
+  proved require problem_of(blocks, program).is_sound()
+
+  least = costs.find(blocks, program.size, proof_only(problem_of(blocks, program)))
   var drafts = parallel.map(blocks, block => {
     var writer = Writer {}
     to = writer.write_commands(program, block, least, block.start, block.end)

@@ -5,6 +5,7 @@ import ./encoding
 import ./image { Header }
 import ./matches
 import ./meaning
+import ./shortest
 import ./tracing
 
 pub table Refusal | message: LogLine {
@@ -24,7 +25,9 @@ pub fn pack(program: [u8]) -> List<u8> fails Refusal {
 
   if program.size > max_program_size { fail :too_large }
 
-  (stream, cuts) = encoding.cheapest(program, matches.find(program))
+  blocks = matches.find(program)
+  proof shortest.true_matches_are_sound(shortest.problem_of(blocks, program), program)
+  (stream, cuts) = encoding.cheapest(program, blocks)
   margin = tracing.smallest_margin(stream, program, cuts)
     else panic("the new stream doesn't unpack to the program")
   header = Header {

@@ -17,6 +17,9 @@ pub inline fn load(bytes: [u8], at: Size) -> Row {
 
 pub inline fn store(edit bytes: [u8], at: Size, row: Row) {
   require at + lanes <= bytes.size
+  claim every i in 0..bytes.size {
+    bytes[i] == if at <= i < at + lanes { row[i - at] } else { (old bytes)[i] }
+  }
 
   for k in 0..lanes { bytes[at + k] = row[k] }
 }

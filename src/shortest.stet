@@ -1,12 +1,16 @@
 // What the shortest stream for some matches costs, and the facts that the dynamic programming rests
 // on. None of this is built, and it calls none of the code that it judges.
 import ./commands { Form, max_length, min_repeat }
-import ./match_table { Found, Match }
+import ./match_table { Block, Found, Group, Match, Track, far_off, offset_of }
 import ./meaning
 import ./rows { lanes }
 
 // A program of this size, with these matches. Whatever comes after it costs nothing.
 pub spec data Problem { found: List<Found>, size: Int }
+
+pub spec fn problem_of(blocks: [Block], program: [u8]) -> Problem {
+  Problem { found: match_table.all_found(blocks, blocks.size), size: program.size }
+}
 
 pub spec fn Problem.near(self, at: Int) -> Match {
   if at >= 0 and @found.get(at / lanes) is some(group) { return group.near[at % lanes] }
@@ -59,10 +63,14 @@ pub spec fn Move.size(self) -> Int {
   @form.size + if @form.is_literals() { @length } else { 0 }
 }
 
+// The match that a form of repeat can use.
+pub spec fn Problem.offer(self, at: Int, form: Form) -> Match {
+  if form is :near_repeat { @near(at) } else { @longest(at) }
+}
+
 pub spec fn Problem.allows(self, at: Int, move: Move) -> Bool {
-  offer = if move.form is :near_repeat { @near(at) } else { @longest(at) }
   move.form.min_length <= move.length <= move.form.max_length
-    and (move.form.is_literals() or at + move.length <= offer.end)
+    and (move.form.is_literals() or at + move.length <= @offer(at, move.form).end)
 }
 
 // The size of the shortest stream for the positions from `at` on.
@@ -268,4 +276,48 @@ pub proof fn costs_in_a_match_are_close(problem: Problem, at: Int, from: Int, to
     matches_go_on(problem, at, from)
     no_move_is_cheaper(problem, from, Move { form: :long_repeat, length: to - from })
   }
+}
+
+// Whether the blocks have this problem's matches.
+pub spec fn Problem.is_in(self, blocks: [Block]) -> Bool {
+  match_table.divide(blocks, @size) and every block in blocks { block.is_part_of(@found) }
+}
+
+// Whether the track has the matches of a group's positions for this form.
+pub spec fn Problem.is_in_track(self, block: Block, track: Track, start: Int, form: Form) -> Bool {
+  block.entries.has(track) and every lane in 0..lanes {
+    offer = @offer(start + lane, form)
+    block.entries.end(track, lane) == offset_of(offer.end, start)
+      and block.entries.distance(track, lane) == offer.distance
+  }
+}
+
+// Whether the ends of a group's matches are between its first and its last, and those that are far
+// off are the last.
+pub spec fn Problem.has_reach(self, start: Int, reach: Int) -> Bool {
+  @longest(start + lanes - 1).end == reach and every lane in 0..lanes {
+    end = @longest(start + lane).end
+    start <= @longest(start).end <= end <= reach
+      and (end < start + far_off or end == reach)
+      and @near(start + lane).end <= @near(start + lanes - 1).end
+  }
+}
+
+pub proof fn group_has_matches(problem: Problem, block: Block, group: Group, start: Int) {
+  require block.is_part_of(problem.found), start % lanes == 0, block.start <= start < block.end
+  require block.entries.hold(group, start, block.found[block.index(start)])
+  claim problem.is_in_track(block, group.near(), start, :near_repeat)
+  claim problem.is_in_track(block, group.longest(), start, :far_repeat)
+  claim problem.has_reach(start, group.reach)
+
+  found = block.found[block.index(start)]
+  prove found == problem.found[start / lanes]
+  prove every lane in 0..lanes {
+    problem.near(start + lane) == found.near[lane]
+      and problem.longest(start + lane) == found.longest[lane]
+  }
+
+  unfold block.entries.hold(group, start, found)
+  unfold match_table.never_fall(found.near, start)
+  unfold match_table.never_fall(found.longest, start)
 }
