@@ -57,8 +57,23 @@ pub spec fn Costs.solve(self, problem: Problem) -> Bool {
 }
 
 // Returns where long literals from `at` first end, if they start a shortest stream.
-pub inline fn Costs.long_literals_end(self, at: Size) -> Size? {
+pub inline fn Costs.long_literals_end(self, at: Size, problem: ProofOnly<Problem>) -> Size? {
+  proved require @solve(problem) and problem.is_sound() and at < problem.size <= max_program_size
+  claim if result is some(end) {
+    problem.is_best_move(at, Move { form: :long_literals, length: end - at })
+  } else {
+    problem.first_move(at).form is not :long_literals
+  }
+
+  claim never panics
+
   next = at - at % lanes + lanes
+  proof {
+    shortest.costs_are_close(problem, at, next)
+    low_bytes_compare(problem.least(at), problem.least(next), @low_bytes[at], @low_bytes[next])
+    exit_starts_best(problem, at, next, @exits[next / lanes])
+  }
+
   saving = Form.long_literals.size + next - at - difference(@low_bytes[at], @low_bytes[next])
   end = try @exits[next / lanes].get(saving - 1)
   if end - at <= Form.long_literals.max_length { end } else { none }

@@ -1,136 +1,254 @@
 // Writes the shortest stream that the matches allow. At each position it takes a command whose size
 // and end's cost add up to the position's cost: the first such form, and then the shortest length.
 import masks
-import parallel
 import cpu/simd512
-import ./commands { Command, Form, max_program_size, min_repeat }
+import ./commands { Command, Form, min_repeat }
 import ./costs { Costs }
 import ./image
 import ./match_table { Block, Track }
+import ./meaning
 import ./rows { Lane, lanes }
-import ./shortest { problem_of }
+import ./shortest { Move, Problem, problem_of }
 import ./tracing { Cut }
+
+part proofs/encoding
 
 // A stream with room after its end, so that a command can be written before its size is known.
 type Writer { bytes: List<u8> = [], size: Size = 0 }
+  claim @size <= @bytes.size
 
 // The commands for the positions `from..to`, which follow `skipped` bytes that aren't used.
-type Draft { from: Size, to: Size, writer: Writer, skipped: Size = 0 }
+type Draft { from: Size = 0, to: Size = 0, writer: Writer = Writer {}, skipped: Size = 0 }
 
 // Also returns some points between commands, which divide the stream into about a block each.
 pub fn cheapest(program: [u8], take blocks: List<Block>) -> (List<u8>, List<Cut>) {
-  proved require program.size <= max_program_size and problem_of(blocks, program).is_in(blocks)
-  proved require problem_of(blocks, program).is_sound()
+  spec problem = problem_of(old blocks, program)
+  proved require problem.is_of(program) and problem.is_in(blocks)
+  claim problem.is_shortest(result.0, program, 0, program.size)
+  claim tracing.are_right(result.1, result.0, program) and result.1.size <= blocks.size
+  claim never panics
+  claim terminates
 
-  drafts = draft_all(program, blocks)
+  drafts = draft_all(program, blocks, proof_only(problem))
   var stream = List<u8>(), cuts = List<Cut>()
 
   // With room for the header, the stream can become the image where it is.
-  stream.reserve_exact(drafts.sum(draft => draft.bytes().size) + image.header_size)
-  for draft in drafts {
+  proof sizes_add_up(drafts, drafts.size, problem, program)
+  proof shortest.is_no_worse_than_literals(problem, 0)
+  stream.reserve_exact(drafts.sum(draft => draft.writer.size - draft.skipped) + image.header_size)
+  for index, draft in drafts {
+    invariant problem.is_shortest(
+      stream,
+      program,
+      0,
+      if index == 0 { 0 } else { drafts[index - 1].to },
+    )
+    invariant tracing.are_right(cuts, stream, program) and cuts.size <= index
+
     if draft.bytes().is_empty() { continue }
     if not stream.is_empty() {
+      prove stream[..stream.size] == stream
       cuts.push(Cut { consumed: stream.size, written: draft.from })
     }
 
+    proof shortest.shortest_streams_join(
+      problem,
+      stream,
+      draft.bytes(),
+      program,
+      0,
+      draft.from,
+      draft.to,
+    )
+    spec before = stream
     stream.extend(draft.bytes())
+    prove every cut in cuts { stream[..cut.consumed] == before[..cut.consumed] }
   }
 
   (stream, cuts)
 }
 
-// Each block is written on any core, as if a command started where it does.
-fn draft_all(program: [u8], take blocks: List<Block>) -> List<Draft> {
-  proved require program.size <= max_program_size and problem_of(blocks, program).is_in(blocks)
-  proved require problem_of(blocks, program).is_sound()
+fn draft_all(program: [u8], take blocks: List<Block>, problem: ProofOnly<Problem>) -> List<Draft> {
+  proved require problem.is_of(program) and problem.is_in(blocks)
+  claim result.size == blocks.size and are_joined(result, result.size, problem, program)
+  claim (result.last()?.to else 0) == program.size
+  claim never panics
 
-  least = costs.find(blocks, program.size, proof_only(problem_of(blocks, program)))
-  var drafts = parallel.map(blocks, block => {
-    var writer = Writer {}
-    to = writer.write_commands(program, block, least, block.start, block.end)
-    Draft { from: block.start, to, writer }
-  })
-
-  // The real stream soon meets the draft's. Until it does, it's added to the last draft in use.
-  var last: Size = 0
+  least = costs.find(blocks, program.size, problem)
+  var drafts = draft_each(program, blocks, least, problem)
   for index in 1..drafts.size {
-    drafts.edit_two(last, index, (edit before, edit draft) => {
-      while before.to != draft.from and before.to < blocks[index].end {
-        if before.to < draft.from {
-          before.to =
-            before.writer.write_commands(program, blocks[index], least, before.to, before.to + 1)
-        } else {
-          draft.skip_command()
-        }
-      }
-    })
-
-    if drafts[last].to == drafts[index].from {
-      last = index
-    } else {
-      drafts[index].skipped = drafts[index].writer.size
+    invariant drafts.size == blocks.size
+      and are_joined(drafts, min(index, drafts.size), problem, program)
+    invariant index > drafts.size or drafts[index - 1].to >= blocks[index - 1].end
+    invariant every later in index..drafts.size {
+      drafts[later].is_of(blocks[later], problem, program)
     }
+
+    drafts[index].join(edit drafts[index - 1], program, blocks[index], least, problem)
   }
 
   drafts
 }
 
-fn Draft.bytes(self) -> [u8] { @writer.bytes[@skipped..@writer.size] }
+// Each block is written on any core, as if a command started where it does.
+fn draft_each(
+  program: [u8],
+  blocks: [Block],
+  least: Costs,
+  problem: ProofOnly<Problem>,
+) -> List<Draft> {
+  proved require is_solved(problem, program, least) and problem.is_in(blocks)
+  claim result.size == blocks.size
+  claim every index, draft in result { draft.is_of(blocks[index], problem, program) }
+  claim never panics
 
-fn Draft.skip_command(edit self) {
-  command = commands.first(@bytes()) else panic("a draft's commands reach the end of its block")
-  @skipped += command.packed_size()
-  @from += command.length
+  var drafts = List.filled(blocks.size, Draft {})
+  drafts.parallel_each((index, edit draft) => {
+    invariant every done in 0..index { drafts[done].is_of(blocks[done], problem, program) }
+
+    block = blocks[index]
+    var own = Draft { from: block.start, to: block.start }
+    own.write_up_to(block.end, program, block, least, problem)
+    draft = own
+  })
+
+  drafts
 }
 
-// Writes the commands that start in `from..to`, which is in the block, and returns where they end.
-simd fn Writer.write_commands(
+// The real stream soon meets the draft's. Until it does, it's added to the draft before. If they
+// never meet, this one is left empty.
+fn Draft.join(
+  edit self,
+  edit before: Draft,
+  program: [u8],
+  block: Block,
+  least: Costs,
+  problem: ProofOnly<Problem>,
+) {
+  proved require is_solved(problem, program, least) and block.is_part_of(problem.found)
+  proved require @is_of(block, problem, program)
+    and before.is_right(problem, program)
+    and before.to >= block.start
+  claim @is_right(problem, program) and before.is_right(problem, program)
+  claim before.from == old before.from and before.to == @from and @to >= block.end
+  claim never panics
+
+  proof shortest.is_no_worse_than_literals(problem, @from)
+  while before.to != @from and before.to < block.end {
+    invariant @is_right(problem, program) and @to >= block.end and @writer.size <= 1 << 32
+    invariant before.is_right(problem, program)
+      and before.from == old before.from
+      and before.to >= block.start
+    decreases 2 * program.size - before.to - @from
+
+    if before.to < @from {
+      before.write_up_to(before.to + 1, program, block, least, problem)
+    } else {
+      prove meaning.starts_whole(@bytes())
+      command = commands.first(@bytes()) else never
+      prove @bytes()[command.packed_size()..]
+        == @writer.bytes[@skipped + command.packed_size()..@writer.size]
+      @skipped += command.packed_size()
+      @from += command.length
+    }
+  }
+
+  if before.to != @from {
+    (@from, @to, @skipped) = (before.to, before.to, @writer.size)
+  }
+}
+
+fn Draft.bytes(self) -> [u8] { @writer.bytes[@skipped..@writer.size] }
+
+// Adds the commands that start before `end`, which are in the block.
+simd fn Draft.write_up_to(
+  edit self,
+  end: Size,
+  program: [u8],
+  block: Block,
+  least: Costs,
+  problem: ProofOnly<Problem>,
+) {
+  proved require is_solved(problem, program, least) and block.is_part_of(problem.found)
+  proved require @is_right(problem, program)
+    and block.start <= @to
+    and end <= block.end <= program.size
+  claim @is_right(problem, program)
+    and @to >= end
+    and @from == old @from
+    and @skipped == old @skipped
+  claim never panics
+
+  simd512.enable()
+  proof shortest.is_no_worse_than_literals(problem, @from)
+  var at = @to
+  while at < end {
+    invariant block.start <= at <= program.size and @skipped <= @writer.size
+    invariant problem.is_shortest(@writer.bytes[@skipped..@writer.size], program, @from, at)
+    decreases program.size - at
+
+    spec before = @writer
+    length = @writer.write_best(program, block, least, at, problem)
+    proof {
+      (done, command) =
+        (before.bytes[@skipped..before.size], @writer.bytes[before.size..@writer.size])
+      shortest.shortest_streams_join(problem, done, command, program, @from, at, at + length)
+      prove @writer.bytes[@skipped..@writer.size] == done + command
+    }
+
+    at += length
+  }
+
+  @to = at
+}
+
+// Writes the command that starts at `at`, and returns its length.
+inline fn Writer.write_best(
   edit self,
   program: [u8],
   block: Block,
   least: Costs,
-  from: Size,
-  to: Size,
+  at: Size,
+  problem: ProofOnly<Problem>,
 ) -> Size {
-  simd512.enable()
-  var at = from
-  while at < to {
-    if @bytes.size < @size + 2 * lanes { @bytes.grow_to(@size + 4096, 0) }
-    edit room = @bytes[@size..][..2 * lanes]
-    ahead = least.low_bytes[at..][..2 * lanes]
-    cost = ahead[0]
-    group = block.group_at(at)
-    lane = at % lanes
-    literals = literals_length(ahead)
-    near = repeat_length(ahead, :near_repeat)
-    far = repeat_length(ahead, :far_repeat)
-    if literals <= Form.short_literals.max_length and at + lanes <= program.size {
-      room[0] = u8(literals - 1)
-      rows.store(edit room, 1, rows.load(program, at))
-      @size += 1 + literals
-      at += literals
-    } else if literals <= Form.short_literals.max_length {
-      at += @write(Command { form: :short_literals, length: literals }, program[at..])
-    } else if least.long_literals_end(at) is some(end) {
-      at += @write(Command { form: :long_literals, length: end - at }, program[at..])
-    } else if near <= longest_repeat(block, group.near(), lane, :near_repeat) {
-      distance = block.distance(group.near(), lane)
-      room.store_le64(0, Command { form: :near_repeat, length: near, distance }.bits())
-      @size += Form.near_repeat.size
-      at += near
-    } else if far <= longest_repeat(block, group.longest(), lane, :far_repeat) {
-      distance = block.distance(group.longest(), lane)
-      room.store_le64(0, Command { form: :far_repeat, length: far, distance }.bits())
-      @size += Form.far_repeat.size
-      at += far
-    } else {
-      distance = block.distance(group.longest(), lane)
-      length = least.low_bytes[at..].find_or_end(cost -% u8(Form.long_repeat.size))
-      at += @write(Command { form: :long_repeat, length, distance }, program[at..])
-    }
+  proved require is_solved(problem, program, least) and block.is_part_of(problem.found)
+  proved require block.start <= at < block.end <= program.size and @size <= max_written
+  claim @has_added(old self, result, problem, program, at)
+  claim never panics
+
+  if @bytes.size < @size + 2 * lanes { @bytes.grow_to(@size + 4096, 0) }
+  ahead = least.low_bytes[at..][..2 * lanes]
+  group = block.group_at(at)
+  lane = at % lanes
+  literals = literals_length(ahead, proof_only(at), problem)
+  near = repeat_length(ahead, :near_repeat, proof_only(at), problem)
+  far = repeat_length(ahead, :far_repeat, proof_only(at), problem)
+  proof {
+    shortest.group_has_matches(problem, block, group, at - lane)
+    shortest.offers_are_true(problem, program, at)
+    first_length_is_allowed(problem, at, :short_literals, literals)
+    first_length_is_allowed(problem, at, :near_repeat, near)
+    first_length_is_allowed(problem, at, :far_repeat, far)
   }
 
-  at
+  if literals <= Form.short_literals.max_length and at + lanes <= program.size {
+    @write_short_literals(literals, program, at, problem)
+  } else if literals <= Form.short_literals.max_length {
+    @write_literals(Command { form: :short_literals, length: literals }, program, at, problem)
+  } else if least.long_literals_end(at, problem) is some(end) {
+    @write_literals(Command { form: :long_literals, length: end - at }, program, at, problem)
+  } else if near <= longest_repeat(block, group.near(), lane, :near_repeat) {
+    distance = block.distance(group.near(), lane)
+    @write_repeat(Command { form: :near_repeat, length: near, distance }, program, at, problem)
+  } else if far <= longest_repeat(block, group.longest(), lane, :far_repeat) {
+    distance = block.distance(group.longest(), lane)
+    @write_repeat(Command { form: :far_repeat, length: far, distance }, program, at, problem)
+  } else {
+    distance = block.distance(group.longest(), lane)
+    length = least.low_bytes[at..].find_or_end(ahead[0] -% u8(Form.long_repeat.size))
+    proof long_repeat_is_found(problem, program, at, least.low_bytes[at..], length)
+    @write_repeat(Command { form: :long_repeat, length, distance }, program, at, problem)
+  }
 }
 
 inline fn longest_repeat(block: Block, track: Track, lane: Lane, form: Form) -> Int {
@@ -138,29 +256,117 @@ inline fn longest_repeat(block: Block, track: Track, lane: Lane, form: Form) -> 
 }
 
 // The fewest short literals that would end at the right cost, or too many for the form.
-inline fn literals_length(ahead: [u8]) -> Size {
+inline fn literals_length(ahead: [u8], at: ProofOnly<Int>, problem: ProofOnly<Problem>) -> Size {
   require ahead.size > lanes
+  proved require is_ahead(problem, at, ahead)
+  claim is_first_length(problem, at, :short_literals, result)
 
   rest = ahead[0] -% u8(Form.short_literals.size)
-  1 + masks.bitmask_x64(k => ahead[1 + k] +% u8(1 + k) == rest).trailing_zeros()
+  right = masks.bitmask_x64(k => ahead[1 + k] +% u8(1 + k) == rest)
+  prove every length in 1..1 + lanes {
+    has_bit(right, length - 1) == problem.adds_up(at, Move { form: :short_literals, length })
+  } by {
+    low_bytes_add_up(problem, at, ahead, Move { form: :short_literals, length })
+  }
+
+  1 + right.trailing_zeros()
 }
 
 // The shortest repeat that would end at the right cost, or one that's too long for the form.
-inline fn repeat_length(ahead: [u8], form: Form) -> Size {
+inline fn repeat_length(
+  ahead: [u8],
+  form: Form,
+  at: ProofOnly<Int>,
+  problem: ProofOnly<Problem>,
+) -> Size {
   require ahead.size >= min_repeat + lanes
+  proved require is_ahead(problem, at, ahead) and form is :near_repeat | :far_repeat
+  claim is_first_length(problem, at, form, result)
 
   rest = ahead[0] -% u8(form.size)
-  min_repeat + masks.bitmask_x64(k => ahead[min_repeat + k] == rest).trailing_zeros()
-}
-
-// Writes any command, with the literals that it takes from `rest`, and returns its length.
-fn Writer.write(edit self, command: Command, rest: [u8]) -> Size {
-  @bytes.grow_to(@size + command.packed_size() + 8, 0)
-  @bytes.store_le64(@size, command.bits())
-  if command.form.is_literals() {
-    @bytes[@size + command.form.size..][..command.length].copy_from(rest[..command.length])
+  right = masks.bitmask_x64(k => ahead[min_repeat + k] == rest)
+  prove every length in min_repeat..min_repeat + lanes {
+    has_bit(right, length - min_repeat) == problem.adds_up(at, Move { form, length })
+  } by {
+    low_bytes_add_up(problem, at, ahead, Move { form, length })
   }
 
+  min_repeat + right.trailing_zeros()
+}
+
+// Each of these three writes a command that starts a shortest stream, and returns its length.
+inline fn Writer.write_short_literals(
+  edit self,
+  length: Size,
+  program: [u8],
+  at: Size,
+  problem: ProofOnly<Problem>,
+) -> Size {
+  require @size + 2 * lanes <= @bytes.size, at + lanes <= program.size, 0 < length < lanes
+  spec command = Command { form: :short_literals, length }
+  proved require is_next(command, problem, program, at)
+  claim result == length and @has_added(old self, length, problem, program, at)
+
+  edit room = @bytes[@size..][..2 * lanes]
+  room[0] = u8(length - 1)
+  rows.store(edit room, 1, rows.load(program, at))
+  @size += 1 + length
+  proof command_is_shortest(@bytes[old @size..@size], command, problem, program, at)
+  length
+}
+
+inline fn Writer.write_repeat(
+  edit self,
+  command: Command,
+  program: [u8],
+  at: Size,
+  problem: ProofOnly<Problem>,
+) -> Size {
+  require @size + 8 <= @bytes.size, not command.form.is_literals()
+  proved require is_next(command, problem, program, at)
+  claim result == command.length and @has_added(old self, result, problem, program, at)
+
+  @bytes.store_le64(@size, command.bits())
+  @size += command.form.size
+  proof {
+    shortest.best_move_stays_inside(problem, program, at, Move {
+      form: command.form,
+      length: command.length,
+    })
+
+    commands.reads_back(command, @bytes[old @size..@size])
+    command_is_shortest(@bytes[old @size..@size], command, problem, program, at)
+  }
+
+  command.length
+}
+
+fn Writer.write_literals(
+  edit self,
+  command: Command,
+  program: [u8],
+  at: Size,
+  problem: ProofOnly<Problem>,
+) -> Size {
+  proved require is_next(command, problem, program, at)
+    and command.form.is_literals()
+    and @size <= max_written
+  claim result == command.length and @has_added(old self, result, problem, program, at)
+  claim never panics
+
+  proof shortest.best_move_stays_inside(problem, program, at, Move {
+    form: command.form,
+    length: command.length,
+  })
+
+  @bytes.grow_to(@size + command.packed_size() + 8, 0)
+  @bytes.store_le64(@size, command.bits())
+  @bytes[@size + command.form.size..][..command.length].copy_from(program[at..][..command.length])
   @size += command.packed_size()
+  proof {
+    commands.reads_back(command, @bytes[old @size..@size])
+    command_is_shortest(@bytes[old @size..@size], command, problem, program, at)
+  }
+
   command.length
 }

@@ -188,6 +188,20 @@ pub proof fn valid_stream_writes(done: [u8], stream: [u8], program: [u8]) {
   }
 }
 
+// And a stream that `writes` the rest of a program is valid, and unpacks to it.
+pub proof fn what_writes_is_valid(stream: [u8], program: [u8], from: Int) {
+  require 0 <= from, writes(stream, program, from, program.size)
+  claim is_valid(stream, from) and unpacked(program[..from], stream) == program
+  decreases stream.size
+
+  if not stream.is_empty() {
+    step = first_step(stream)
+    what_writes_is_valid(stream[step.size..], program, from + step.length)
+    if step.distance > 0 { is_repeat(program, from, step.distance, step.length) }
+    prove program[..from + step.length] == program[..from] + program[from..from + step.length]
+  }
+}
+
 // A stream can be cut after any of its commands.
 pub proof fn rest_writes(stream: [u8], size: Int, program: [u8], from: Int, middle: Int, to: Int) {
   require 0 <= size <= stream.size, writes(stream[..size], program, from, middle)

@@ -20,14 +20,29 @@ pub fn pack(program: [u8]) -> List<u8> fails Refusal {
     result.load_le32(16) == meaning.margin(result[image.header_size..])
   }
 
-  // This holds because the trace checks every byte.
   claim if succeeds { image.load(result) == program }
+
+  // The margin is at most 3 bytes for each 64 KiB, and so is what the stream adds to the program.
+  claim if succeeds { result.load_le32(16) <= 3 * program.size.ceil_div(65_536) }
+  claim if succeeds {
+    result.size <= image.header_size + program.size + 3 * program.size.ceil_div(65_536)
+  }
+
+  claim never panics
+  claim terminates
 
   if program.size > max_program_size { fail :too_large }
 
   blocks = matches.find(program)
-  proof shortest.true_matches_are_sound(shortest.problem_of(blocks, program), program)
+  spec problem = shortest.problem_of(blocks, program)
+  proof shortest.true_matches_are_sound(problem, program)
   (stream, cuts) = encoding.cheapest(program, blocks)
+  proof {
+    meaning.what_writes_is_valid(stream, program, 0)
+    shortest.is_no_worse_than_literals(problem, 0)
+    shortest.margin_is_small(problem, stream, program, 0)
+  }
+
   margin = tracing.smallest_margin(stream, program, cuts)
     else panic("the new stream doesn't unpack to the program")
   header = Header {

@@ -1,6 +1,6 @@
 // What the shortest stream for some matches costs, and the facts that the dynamic programming rests
 // on. None of this is built, and it calls none of the code that it judges.
-import ./commands { Form, max_length, min_repeat }
+import ./commands { Form, max_length, max_program_size, min_repeat, near_window, window_size }
 import ./match_table { Block, Found, Group, Match, Track, far_off, offset_of }
 import ./meaning
 import ./rows { lanes }
@@ -22,16 +22,20 @@ pub spec fn Problem.longest(self, at: Int) -> Match {
   Match { end: 0, distance: 1 }
 }
 
-// Whether the stream encodes the positions from `at` on, by literals and the matches. A repeat of
-// two bytes has to be part of the near match, and any other repeat part of the longest.
+// Whether a command is literals or part of a match: the near one if the command takes two bytes,
+// and otherwise the longest.
+pub spec fn Problem.offers(self, at: Int, step: meaning.Step) -> Bool {
+  offer = if step.size == 2 { @near(at) } else { @longest(at) }
+  step.distance == 0 or at + step.length <= offer.end
+}
+
+// Whether the stream encodes the positions from `at` on by such commands.
 pub spec fn Problem.is_encoded_by(self, stream: [u8], at: Int) -> Bool {
   decreases stream.size
 
   if not meaning.starts_whole(stream) { return stream.is_empty() and at == @size }
   step = meaning.first_step(stream)
-  offer = if step.size == 2 { @near(at) } else { @longest(at) }
-  (step.distance == 0 or at + step.length <= offer.end)
-    and @is_encoded_by(stream[step.size..], at + step.length)
+  @offers(at, step) and @is_encoded_by(stream[step.size..], at + step.length)
 }
 
 pub proof fn no_encoding_is_shorter(problem: Problem, stream: [u8], at: Int) {
@@ -275,6 +279,107 @@ pub proof fn costs_in_a_match_are_close(problem: Problem, at: Int, from: Int, to
   } else if from < problem.size {
     matches_go_on(problem, at, from)
     no_move_is_cheaper(problem, from, Move { form: :long_repeat, length: to - from })
+  }
+}
+
+// Whether the matches are this program's.
+pub spec fn Problem.is_of(self, program: [u8]) -> Bool {
+  @size == program.size <= max_program_size
+    and @is_sound()
+    and match_table.are_true(@found, program)
+}
+
+pub proof fn offers_are_true(problem: Problem, program: [u8], at: Int) {
+  require problem.is_of(program), 0 <= at < program.size
+  claim problem.near(at).is_true(program, at, near_window)
+  claim problem.longest(at).is_true(program, at, window_size)
+
+  prove problem.found[at / lanes].is_true(program, at / lanes * lanes)
+
+  unfold problem.found[at / lanes].is_true(program, at / lanes * lanes)
+}
+
+// Whether a command's size and its end's cost add up to the position's cost.
+pub spec fn Problem.adds_up(self, at: Int, move: Move) -> Bool {
+  @least(at) == move.size() + @least(at + move.length)
+}
+
+pub spec fn Problem.is_best_move(self, at: Int, move: Move) -> Bool {
+  @allows(at, move) and @adds_up(at, move)
+}
+
+pub proof fn best_move_stays_inside(problem: Problem, program: [u8], at: Int, move: Move) {
+  require problem.is_of(program), 0 <= at < program.size, problem.is_best_move(at, move)
+  claim at + move.length <= program.size
+
+  offers_are_true(problem, program, at)
+  if move.form.is_literals() and at + move.length > program.size {
+    no_move_is_cheaper(problem, at, Move { form: move.form, length: program.size - at })
+  }
+}
+
+// Whether the stream writes the program's bytes `from..to`, as part of a shortest stream.
+pub spec fn Problem.is_shortest(self, stream: [u8], program: [u8], from: Int, to: Int) -> Bool {
+  claim if result {
+    meaning.writes(stream, program, from, to) and stream.size == @least(from) - @least(to)
+  }
+
+  claim if result and to == @size { @is_encoded_by(stream, from) }
+  decreases stream.size
+
+  if stream.is_empty() { return from == to }
+  step = meaning.first_step(stream)
+  meaning.starts_right(stream, program, from)
+    and @offers(from, step)
+    and @least(from) == step.size + @least(from + step.length)
+    and @is_shortest(stream[step.size..], program, from + step.length, to)
+}
+
+pub proof fn shortest_streams_join(
+  problem: Problem,
+  first: [u8],
+  second: [u8],
+  program: [u8],
+  from: Int,
+  middle: Int,
+  to: Int,
+) {
+  require problem.is_shortest(first, program, from, middle),
+    problem.is_shortest(second, program, middle, to)
+  claim problem.is_shortest(first + second, program, from, to)
+  decreases first.size
+
+  if first.is_empty() {
+    prove first + second == second
+  } else {
+    prove (first + second)[..first.size] == first
+    meaning.keeps_first_step(first + second, first.size)
+    step = meaning.first_step(first)
+    shortest_streams_join(
+      problem,
+      first[step.size..],
+      second,
+      program,
+      from + step.length,
+      middle,
+      to,
+    )
+    prove (first + second)[step.size..] == first[step.size..] + second
+    prove meaning.starts_right(first + second, program, from)
+  }
+}
+
+// No tail of a shortest stream is larger than it would be as literals.
+pub proof fn margin_is_small(problem: Problem, stream: [u8], program: [u8], from: Int) {
+  require problem.is_shortest(stream, program, from, problem.size)
+  claim meaning.unpacked_size(stream) == problem.size - from
+  claim meaning.margin(stream) <= 3 * ((problem.size - from + 65_535) / 65_536)
+  decreases stream.size
+
+  is_no_worse_than_literals(problem, from)
+  if not stream.is_empty() {
+    step = meaning.first_step(stream)
+    margin_is_small(problem, stream[step.size..], program, from + step.length)
   }
 }
 

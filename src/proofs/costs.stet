@@ -355,3 +355,27 @@ proof fn exit_is_nearest(place: Place, next: Exits, saving: Int, first: Int, exi
     }
   }
 }
+
+// Long literals start a shortest stream just if the exit that saves enough is within their reach.
+proof fn exit_starts_best(problem: Problem, at: Int, next: Int, exits: Exits) {
+  require 0 <= at < problem.size <= max_program_size,
+    at < next <= at + lanes,
+    are_exits(problem, next, exits)
+
+  spec saving = Form.long_literals.size - saving_at(problem, at, next)
+  claim if exits.get(saving - 1) is some(end) and end - at <= Form.long_literals.max_length {
+    problem.is_best_move(at, Move { form: :long_literals, length: end - at })
+  } else {
+    problem.first_move(at).form is not :long_literals
+  }
+
+  shortest.literals_reach(problem, at, next)
+  if exits.get(saving - 1) is some(end) and end - at <= Form.long_literals.max_length {
+    shortest.literals_reach(problem, at, end)
+  }
+
+  if problem.first_move(at).form is :long_literals {
+    shortest.literals_reach(problem, next, at + problem.first_move(at).length)
+    prove saving_at(problem, next, at + problem.first_move(at).length) == saving
+  }
+}
