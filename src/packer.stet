@@ -28,6 +28,14 @@ pub fn pack(program: [u8]) -> List<u8> fails Refusal {
     result.size <= image.header_size + program.size + 3 * program.size.ceil_div(65_536)
   }
 
+  // No encoding of the matches that were found is shorter, and the stream is such an encoding.
+  claim if succeeds {
+    any matches.find(searched, _) returned blocks {
+      searched == program
+        and shortest.problem_of(blocks, program).is_best(result[image.header_size..])
+    }
+  }
+
   claim never panics
   claim terminates
 
@@ -40,6 +48,7 @@ pub fn pack(program: [u8]) -> List<u8> fails Refusal {
   proof {
     meaning.what_writes_is_valid(stream, program, 0)
     shortest.is_no_worse_than_literals(problem, 0)
+    shortest.shortest_is_best(problem, stream, program)
     shortest.margin_is_small(problem, stream, program, 0)
   }
 

@@ -95,7 +95,7 @@ pub fn cheapest(program: [u8], all: [Found]) -> List<u8> {
 pub fn encode(program: [u8]) -> List<u8> { cheapest(program, plain_matches.find(program)) }
 
 // Works forward, and tries every length of every command. The sizes are copied from the format.
-fn plain_least_size(all: [Found]) -> Int {
+pub fn plain_least_size(all: [Found]) -> Int {
   var least = List.filled_by(all.size + 1, at => 2 * at)
   for at, found in all {
     for length in 1..=all.size - at {

@@ -38,7 +38,26 @@ pub spec fn Problem.is_encoded_by(self, stream: [u8], at: Int) -> Bool {
   @offers(at, step) and @is_encoded_by(stream[step.size..], at + step.length)
 }
 
-pub proof fn no_encoding_is_shorter(problem: Problem, stream: [u8], at: Int) {
+// Whether the stream encodes the whole program, and no other that does is shorter.
+pub spec fn Problem.is_best(self, stream: [u8]) -> Bool {
+  opaque
+  @is_encoded_by(stream, 0) and every other: List<u8> {
+    if @is_encoded_by(other, 0) { stream.size <= other.size }
+  }
+}
+
+pub proof fn shortest_is_best(problem: Problem, stream: [u8], program: [u8]) {
+  require problem.is_shortest(stream, program, 0, problem.size)
+  claim problem.is_best(stream)
+
+  prove every other: List<u8> {
+    if problem.is_encoded_by(other, 0) { stream.size <= other.size }
+  } by {
+    no_encoding_is_shorter(problem, other, 0)
+  }
+}
+
+proof fn no_encoding_is_shorter(problem: Problem, stream: [u8], at: Int) {
   require problem.is_encoded_by(stream, at)
   claim stream.size >= problem.least(at)
   decreases stream.size
