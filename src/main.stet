@@ -1,4 +1,7 @@
 // The command line. Only this module touches files.
+
+must not panic
+
 import cli
 import io
 import ./image { Header }
@@ -47,6 +50,14 @@ fn summary(header: Header) -> Text {
 }
 
 fn run(command: Command) {
+  // Only a whole image or a whole program is saved, so a refusal leaves the output as it was.
+  claim before save(_, bytes) {
+    (last packer.pack returned packed and packed == bytes)
+      or (last image.load returned loaded and loaded == bytes)
+  }
+
+  claim never uses files except [files.read, save]
+
   match command {
     :pack(input, output) => {
       packed = packer.pack(read_input(input, output))

@@ -36,6 +36,16 @@ test "a dash is standard input or output" with scenarios {
   })
 }
 
+test "an empty program's image is just the header" with scenarios {
+  with_tool(() => {
+    expect run_command("pack - empty.img", input: "")
+      == CommandResult { stderr: "program 0\npacked  0\nmargin  0\nmemory  0\n" }
+    expect read_file_bytes("empty.img")?.size == 24
+    expect run_command("load empty.img out") == CommandResult {}
+    expect read_file("out") == ""
+  })
+}
+
 test "a refused image leaves the output alone" with scenarios {
   header = image.read_header(packed_program)
   stream = packed_program[image.header_size..]
@@ -61,6 +71,9 @@ test "mistakes on the command line" with scenarios {
     expect run_command("pack x out") == refusal(2, "\"x\": no such file or folder")
     expect run_command("pack boot ./boot") == refusal(2, "the output would overwrite the input")
     expect read_file("boot") == program
+    expect run_command("load good.img good.img")
+      == refusal(2, "the output would overwrite the input")
+    expect read_file_bytes("good.img") == packed_program
     expect run_command("pack boot").exit_code == 2
     expect run_command("--help").stdout.contains("usage")
   })
