@@ -31,6 +31,7 @@ PLAIN_CHECKSUMS = {
     "short runs": 0x81D38384,
     "numbered records": 0x051F11EE,
     "long runs": 0x38C5E367,
+    "runs between one byte": 0x09A230F5,
 }
 
 

@@ -53,3 +53,6 @@ def programs(rng):
     # Here a block can't guess the matches that it inherits, so several cores make corrections.
     runs = fill(lambda: bytes([rng.choice(b"ab")]) * rng.randint(500, 20000))
     yield "long runs", runs, 7 * SIZE // 500
+
+    # The slowest that's known: every chain is full, and no match is long enough to spare a search.
+    yield "runs between one byte", fill(lambda: bytes(rng.randint(20, 60)) + b"\x01"), SIZE // 16
