@@ -131,13 +131,9 @@ pub simd fn Chains.new(program: [u8], from: Size, to: Size) -> Chains {
   }
 
   var entries = List.filled(search_depth + end - base + end_padding, u32(0))
-  proof joins_parts(next, 0)
   entries.last_items(end_padding).fill(next & ~offset_mask)
   var places = List.filled(to - from + lanes, u32(0)), unused = [u32(0); batch_size]
   for start in base..min(from, end) by batch_size {
-    invariant stretch.has_cursors(cursors, min(start, min(from, end)))
-    invariant stretch.has_entries(entries, min(start, min(from, end)))
-
     edit new_places = unused[..min(min(from, end) - start, batch_size)]
     spread(program, base, start, edit cursors, edit entries, edit new_places, proof_only(stretch))
   }
@@ -181,9 +177,7 @@ simd fn spread(
   var hashes = [u16(0); batch_size]
   if hash_batch(program, start, edit hashes[..places.size]) is some(only_hash) {
     cursor = cursors[only_hash]
-    prove every at in start..end { stretch.place(at) == stretch.place(start) + at - start } by {
-      tally_of_run(stretch, start, at, only_hash, only_hash)
-    }
+    prove every at in start..end { stretch.place(at) == stretch.place(start) + at - start }
 
     proof {
       cursor_parts(stretch, start, cursor)
@@ -199,8 +193,6 @@ simd fn spread(
 
     for k, edit place in places { place = (cursor & offset_mask) + u32(k) }
     for k, edit entry in entries[cursor & offset_mask..][..places.size] {
-      invariant stretch.has_entries(entries, start + k)
-
       proof joins_parts(cursor, offset + u32(k))
       proof adds_entry(stretch, entries, start + k, (cursor & ~offset_mask) | (offset + u32(k)))
       entry = (cursor & ~offset_mask) | (offset + u32(k))
@@ -221,16 +213,12 @@ simd fn spread(
   }
 
   for k, cursor in places {
-    invariant stretch.has_entries(entries, start + k)
-
     proof cursor_parts(stretch, start + k, cursor)
     proof adds_entry(stretch, entries, start + k, (cursor & ~offset_mask) | (offset + u32(k)))
     entries[cursor & offset_mask] = (cursor & ~offset_mask) | (offset + u32(k))
   }
 
-  prove every k in 0..places.size { places[k] & offset_mask == stretch.place(start + k) } by {
-    cursor_parts(stretch, start + k, places[k])
-  }
+  prove every k in 0..places.size { places[k] & offset_mask == stretch.place(start + k) }
 
   for edit place in places { place &= offset_mask }
 }
@@ -272,11 +260,7 @@ inline fn hash_batch(program: [u8], start: Size, edit hashes: [u16]) -> u16? {
     return hash_at(program, start)
   }
 
-  for k, edit hash in hashes {
-    invariant every at in start..start + k { hash_of(program, at) == hashes[at - start] }
-
-    hash = hash_at(program, start + k)
-  }
+  for k, edit hash in hashes { hash = hash_at(program, start + k) }
 
   none
 }
@@ -294,8 +278,6 @@ pub proof fn finds_place(chains: Chains, program: [u8], at: Int) {
   spec place = chains.places[at - chains.from]
   claim place < chains.entries.size
   claim if at < chains.end() { chains.has(place) and chains.position(place) == at }
-
-  prove chains.is_placed(at - chains.from)
 }
 
 // Entries can be compared if they're no farther apart than this.
@@ -308,7 +290,6 @@ pub proof fn gaps_add_up(entries: [u32], early: Int, middle: Int, late: Int) {
   claim gap(entries, early, late) <= 1 << 30
 
   gap_is_bounded(entries, early, middle)
-  gap_is_bounded(entries, middle, late)
 }
 
 // A candidate within the window is that far back. If its next two bytes match, so does its first.
@@ -327,6 +308,8 @@ pub proof fn candidate_is_real(chains: Chains, program: [u8], place: Int, steps:
   }
 
   candidate_has_same_hash(chains, program, place, steps)
+
+  // Changing just the first of three bytes always changes their hash.
   if program[at + 1] == program[earlier + 1] and program[at + 2] == program[earlier + 2] {
     hash_settles_first_byte(program[at], program[earlier], program[at + 1], program[at + 2])
   }

@@ -70,7 +70,6 @@ pub inline fn Costs.long_literals_end(self, at: Size, problem: ProofOnly<Problem
   next = at - at % lanes + lanes
   proof {
     shortest.costs_are_close(problem, at, next)
-    low_bytes_compare(problem.least(at), problem.least(next), @low_bytes[at], @low_bytes[next])
     exit_starts_best(problem, at, next, @exits[next / lanes])
   }
 
@@ -89,12 +88,9 @@ pub fn find(blocks: [Block], size: Size, problem: ProofOnly<Problem>) -> Costs {
 
   var costs = draft(blocks, size, problem)
   spec drafted = costs
-  proof nothing_is_saved_after_end(problem)
   for index, block in reverse blocks {
     spec done = if index < blocks.size { blocks[index].start } else { size.round_up(lanes) }
 
-    invariant costs.low_bytes.size == drafted.low_bytes.size
-      and costs.exits.size == drafted.exits.size
     invariant are_solved(problem, costs.low_bytes, costs.exits, 0, done, costs.low_bytes.size)
     invariant costs.starts_like(drafted, done)
 
@@ -124,11 +120,7 @@ fn draft(blocks: [Block], size: Size, problem: ProofOnly<Problem>) -> Costs {
   block_size = (blocks.first()?.end else 0).round_up(lanes)
   block_groups = block_size / lanes
   parallel.each_index(blocks.size, index => {
-    invariant every done in 0..index { is_drafted(blocks[done], problem.found, low_bytes, exits) }
-    invariant are_blank(low_bytes, exits, min(index * block_size, size.round_up(lanes)))
-
     prove blocks[index].start == index * block_size == index * block_groups * lanes
-    spec before = Costs { low_bytes, exits }
     solve_alone(
       blocks[index],
       edit low_bytes.chunk_up_to(index, block_size),
@@ -137,12 +129,8 @@ fn draft(blocks: [Block], size: Size, problem: ProofOnly<Problem>) -> Costs {
     )
 
     spec start = blocks[index].start
-    spec end = min(start + block_size, padded_size)
-    prove Costs { low_bytes, exits }.starts_like(before, start)
-    proof chunk_is_drafted(blocks[index], problem.found, low_bytes, exits, end)
     prove every done in 0..index { is_drafted(blocks[done], problem.found, low_bytes, exits) } by {
       prove blocks[done].end <= (done + 1) * block_size <= start
-      draft_is_kept(blocks[done], problem.found, before, Costs { low_bytes, exits }, start)
     }
   })
 
@@ -159,12 +147,9 @@ fn solve_alone(block: Block, edit costs: [u8], edit exits: [Exits], problem: Pro
   claim are_blank(costs, exits, end - block.start)
   claim never panics
 
-  proof shorter_problem_is_sound(problem, alone(block, problem.found))
-  proof nothing_is_saved_after_end(alone(block, problem.found))
   to = max(block.end.round_up(lanes) - lookahead, block.start)
   costs[to - block.start..].fill(0)
   exits[(to - block.start) / lanes..].fill([no_exit; 3])
-  prove are_blank(costs, exits, to - block.start)
   solve(block, block.start, to, edit costs, edit exits, proof_only(alone(block, problem.found)))
 }
 
@@ -190,7 +175,8 @@ simd fn Costs.correct(edit self, block: Block, problem: ProofOnly<Problem>) {
   var to = block.end.round_up(lanes), shift: u8 = 0, shifted_to = to
   while to > block.start {
     invariant block.start <= to <= shifted_to <= end and to % lanes == 0
-    invariant @low_bytes.size == old @low_bytes.size and @exits.size == old @exits.size
+
+    // The costs from `to` on are right, and those before it are still the draft's.
     invariant are_solved(problem, @low_bytes, @exits, 0, to, @low_bytes.size)
     invariant @starts_like(old self, to)
     invariant every at in to..shifted_to { excess(problem, drafted, at).floor_mod(256) == shift }
@@ -201,11 +187,6 @@ simd fn Costs.correct(edit self, block: Block, problem: ProofOnly<Problem>) {
     if from == block.start { return }
 
     after = @low_bytes[from..to]
-    prove every at in from..to {
-      after[at - from] -% before[at - from] == excess(problem, drafted, at).floor_mod(256)
-    } by {
-      low_bytes_subtract(problem.least(at), drafted.least(at), after[at - from], before[at - from])
-    }
 
     if after[0] -% before[0] != shift { (shift, shifted_to) = (after[0] -% before[0], to) }
     for i in 0..before.size {
@@ -224,9 +205,7 @@ simd fn Costs.correct(edit self, block: Block, problem: ProofOnly<Problem>) {
     reach = max(Int(group.reach), from + lanes)
     if reach < shifted_to and @exits[from / lanes] == exits_before {
       proof {
-        shortest.group_has_matches(problem, block, group, from - lanes)
         shorter_problem_is_sound(problem, drafted)
-        prove are_exits(drafted, from, exits_before)
         rest_of_block_shifts(problem, drafted, block.start, from, reach, @exits, shift)
       }
 
@@ -290,23 +269,12 @@ simd fn solve(
   var choices = Choices {}
   for index in reverse 0..(to - from).ceil_div(lanes) {
     invariant are_solved(problem, costs, exits, from, from + index * lanes, end)
-    invariant every i in to - from..costs.size { costs[i] == (old costs)[i] }
-    invariant every i in (to - from) / lanes..exits.size { exits[i] == (old exits)[i] }
-    invariant choices.costs[no_repeat] == impossible
 
     start = from + index * lanes
     spec place = Place { problem, start }
     edit own = costs[index * lanes..]
     shift = level -% own[lanes]
     best = solve_group(edit choices, block, start, own, exits[index + 1], proof_only(place))
-    prove every k in 0..lanes { best[k] +% (0 -% shift) == problem.least(start + k) % 256 } by {
-      low_byte_comes_back(
-        problem.least(start + k),
-        problem.least(start + lanes),
-        best[k],
-        own[lanes],
-      )
-    }
 
     rows.store(edit own, 0, plus(best, 0 -% shift))
     exits[index] = exits_from(start, best, exits[index + 1], proof_only(place))
@@ -371,16 +339,6 @@ inline fn relative(costs: [u8], first: Size, place: ProofOnly<Place>) -> Row {
   claim place.has_costs(result, first)
 
   proof costs_fit_a_byte(place)
-  prove every i in lanes..2 * lanes + 1 {
-    costs[i] +% (level -% costs[lanes]) == place.cost(i)
-  } by {
-    low_bytes_compare(
-      place.problem.least(place.start + i),
-      place.problem.least(place.start + lanes),
-      costs[i],
-      costs[lanes],
-    )
-  }
 
   plus(rows.load(costs, first), level -% costs[lanes])
 }
@@ -402,7 +360,6 @@ inline fn short_literals(next: Row, place: ProofOnly<Place>) -> Row {
   var costs = [u8(0); lanes]
   for k in 0..lanes { costs[k] = next[k] + u8(k) }
   lows = rows.running(costs, :least)
-  prove place.has_lows(lows)
 
   // The first lane can't reach the next group, but two commands can, for one byte more.
   cheapest = rows.shifted(lows, 1, level + 1)
@@ -478,11 +435,8 @@ inline fn without_repeats(best: Row, place: ProofOnly<Place>) -> Row {
   claim never panics
 
   proof literals_pass_last_lane(place, lanes - 1)
-  prove best[lanes - 1] == place.cost(lanes - 1) <= level + 3
   var costs = [u8(0); lanes]
   for k in 0..lanes {
-    invariant every done in 0..k { costs[done] == place.cost(done) }
-
     proof literals_pass_last_lane(place, k)
     proof shortest.literals_reach(place.problem, place.start + k, place.start + lanes - 1)
     costs[k] = min(best[k], best[lanes - 1] + u8(lanes - k))
@@ -507,14 +461,9 @@ inline fn lower_by_long_repeats(
   claim never panics
 
   if ends[0] == ends[lanes - 1] and group.reach - start <= Form.long_repeat.max_length {
-    prove every k in 0..lanes { place.long_end(k) == group.reach - start }
     proof long_end_is_close(place, 0)
     cost = long_repeat_cost(costs, group.reach - start, place)
     for k in 0..lanes {
-      invariant every j in 0..lanes {
-        best[j] == if j < k { place.with_long_repeat(j, (old best)[j]) } else { (old best)[j] }
-      }
-
       best[k] = if ends[k] > k + Form.far_repeat.max_length { min(best[k], cost) } else { best[k] }
     }
   } else {
@@ -548,16 +497,6 @@ inline fn long_repeat_cost(costs: [u8], wanted_end: Size, place: ProofOnly<Place
   claim never panics
 
   end = min(wanted_end, costs.size - 1)  // A block that's solved by itself has nothing after it.
-  proof {
-    next = place.problem.least(place.start + lanes)
-    low_bytes_compare(place.problem.least(place.start + wanted_end), next, costs[end], costs[lanes])
-    low_bytes_compare(
-      place.problem.least(place.start + wanted_end - 1),
-      next,
-      costs[end - 1],
-      costs[lanes],
-    )
-  }
 
   rest = min(difference(costs[end], costs[lanes]), difference(costs[end - 1], costs[lanes]))
   u8(level + Form.long_repeat.size + rest)
@@ -622,6 +561,8 @@ inline fn Choices.solve(
   spec var literals_end = lanes
   for k in reverse 0..lanes {
     invariant place.has_choices(@costs, k) and later == place.cost(k) and 0 <= later
+
+    // `literals` is the least that the next lane can pay for literals that end within the group.
     invariant place.is_literals_cost(k - 1, literals, literals_end) and 0 <= literals <= impossible
 
     proof lookup_is_cheapest(place, @costs, k, :near_repeat, near_ends)
@@ -648,7 +589,6 @@ inline fn exits_from(start: Size, costs: Row, next: Exits, place: ProofOnly<Plac
   claim never panics
 
   proof costs_fit_a_byte(place)
-  prove every k in 0..lanes { level - 1 <= costs[k] <= level + 2 + lanes - k }
   var exits = [no_exit; 3]
   for saving in 1..4 {
     invariant every index in 0..3 {
@@ -671,9 +611,6 @@ inline fn exits_from(start: Size, costs: Row, next: Exits, place: ProofOnly<Plac
     }
 
     spec first = masks.first_set_bit(within)
-    prove every k in 0..first { place.cost(k) + k > wanted } by {
-      prove not has_bit(within, k) and costs[k] == place.cost(k)
-    }
 
     proof exit_is_nearest(place, next, saving, first, exit)
     if exit - start > Form.long_literals.max_length { break }

@@ -104,8 +104,6 @@ fn draft_each(
 
   var drafts = List.filled(blocks.size, Draft {})
   drafts.parallel_each((index, edit draft) => {
-    invariant every done in 0..index { drafts[done].is_of(blocks[done], problem, program) }
-
     block = blocks[index]
     var own = Draft { from: block.start, to: block.start }
     own.write_up_to(block.end, program, block, least, problem)
@@ -136,18 +134,12 @@ fn Draft.join(
   proof shortest.is_no_worse_than_literals(problem, @from)
   while before.to != @from and before.to < block.end {
     invariant @is_right(problem, program) and @to >= block.end and @writer.size <= 1 << 32
-    invariant before.is_right(problem, program)
-      and before.from == old before.from
-      and before.to >= block.start
     decreases 2 * program.size - before.to - @from
 
     if before.to < @from {
       before.write_up_to(before.to + 1, program, block, least, problem)
     } else {
-      prove meaning.starts_whole(@bytes())
       command = commands.first(@bytes()) else never
-      prove @bytes()[command.packed_size()..]
-        == @writer.bytes[@skipped + command.packed_size()..@writer.size]
       @skipped += command.packed_size()
       @from += command.length
     }
@@ -183,7 +175,7 @@ simd fn Draft.write_up_to(
   proof shortest.is_no_worse_than_literals(problem, @from)
   var at = @to
   while at < end {
-    invariant block.start <= at <= program.size and @skipped <= @writer.size
+    // What's been written so far is part of a shortest stream.
     invariant problem.is_shortest(@writer.bytes[@skipped..@writer.size], program, @from, at)
     decreases program.size - at
 
@@ -193,7 +185,6 @@ simd fn Draft.write_up_to(
       (done, command) =
         (before.bytes[@skipped..before.size], @writer.bytes[before.size..@writer.size])
       shortest.shortest_streams_join(problem, done, command, program, @from, at, at + length)
-      prove @writer.bytes[@skipped..@writer.size] == done + command
     }
 
     at += length
@@ -311,7 +302,6 @@ inline fn Writer.write_short_literals(
   room[0] = u8(length - 1)
   rows.store(edit room, 1, rows.load(program, at))
   @size += 1 + length
-  proof command_is_shortest(@bytes[old @size..@size], command, problem, program, at)
   length
 }
 
@@ -334,7 +324,6 @@ inline fn Writer.write_repeat(
       length: command.length,
     })
 
-    commands.reads_back(command, @bytes[old @size..@size])
     command_is_shortest(@bytes[old @size..@size], command, problem, program, at)
   }
 
@@ -363,10 +352,6 @@ fn Writer.write_literals(
   @bytes.store_le64(@size, command.bits())
   @bytes[@size + command.form.size..][..command.length].copy_from(program[at..][..command.length])
   @size += command.packed_size()
-  proof {
-    commands.reads_back(command, @bytes[old @size..@size])
-    command_is_shortest(@bytes[old @size..@size], command, problem, program, at)
-  }
 
   command.length
 }

@@ -38,11 +38,11 @@ pub fn find(program: [u8], block_size: Size = best_block_size) -> List<Block> {
   // A correction seldom reaches the end of its block, so the second pass rarely has any to make.
   correct_all(edit drafts, program, proof_only(block_size))
   for index in 1..drafts.size {
-    invariant drafts.size == count
     invariant every i in 0..count {
       drafts[i].is_numbered(program, block_size, i, 2 + Int(i < index))
     }
 
+    // Each draft so far inherits what the one before it really hands on.
     invariant every i in 1..min(index, count) { hands_on(drafts[i - 1].block, drafts[i].inherited) }
 
     inherited = drafts[index - 1].handed_on()
@@ -52,12 +52,7 @@ pub fn find(program: [u8], block_size: Size = best_block_size) -> List<Block> {
 
   spec corrected = drafts
   var blocks = List<Block>()
-  for index, draft in take drafts {
-    invariant blocks.size == index
-      and every i in 0..index { identical(blocks[i], corrected[i].block) }
-
-    blocks.push(take draft.block)
-  }
+  for draft in take drafts { blocks.push(take draft.block) }
 
   proof drafts_join(corrected, blocks, program, block_size)
   proof joined_blocks_divide(blocks, program, block_size)
@@ -73,11 +68,7 @@ fn draft_all(program: [u8], block_size: Size) -> List<Draft> {
 
   empty = Draft { block: Block(0, 0), inherited: Carried {} }
   var drafts = List.filled(program.size.ceil_div(block_size), empty)
-  drafts.parallel_each((index, edit draft) => {
-    invariant every i in 0..index { drafts[i].is_numbered(program, block_size, i, 1) }
-
-    draft = Draft(program, block_size, index)
-  })
+  drafts.parallel_each((index, edit draft) => { draft = Draft(program, block_size, index) })
 
   drafts
 }

@@ -113,10 +113,7 @@ pub proof fn rest_ends_alike(program: [u8], at: Int, later: Int, distance: Int) 
   claim match_end(program, later, distance) == match_end(program, at, distance)
   decreases later - at
 
-  if at < later {
-    unfold match_end(program, at, distance)
-    rest_ends_alike(program, at + 1, later, distance)
-  }
+  if at < later { rest_ends_alike(program, at + 1, later, distance) }
 }
 
 // Whether the stream's first command is whole, and writes the bytes that the program has at `at`.
@@ -179,11 +176,9 @@ pub proof fn valid_stream_writes(done: [u8], stream: [u8], program: [u8]) {
     if step.distance == 0 {
       more = done + stream[step.size - step.length..step.size]
       valid_stream_writes(more, stream[step.size..], program)
-      prove starts_right(stream, program, done.size)
     } else {
       repeat_is_match(done, step.distance, step.length)
       valid_stream_writes(repeated(done, step.distance, step.length), stream[step.size..], program)
-      prove starts_right(stream, program, done.size)
     }
   }
 }
@@ -198,7 +193,6 @@ pub proof fn what_writes_is_valid(stream: [u8], program: [u8], from: Int) {
     step = first_step(stream)
     what_writes_is_valid(stream[step.size..], program, from + step.length)
     if step.distance > 0 { is_repeat(program, from, step.distance, step.length) }
-    prove program[..from + step.length] == program[..from] + program[from..from + step.length]
   }
 }
 
@@ -209,10 +203,7 @@ pub proof fn rest_writes(stream: [u8], size: Int, program: [u8], from: Int, midd
   decreases size
 
   if size > 0 {
-    keeps_first_step(stream, size)
     step = first_step(stream)
-    prove stream[..size][step.size..] == stream[step.size..][..size - step.size]
     rest_writes(stream[step.size..], size - step.size, program, from + step.length, middle, to)
-    prove starts_right(stream, program, from)
   }
 }

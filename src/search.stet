@@ -96,16 +96,10 @@ pub simd fn fill(
   spec var next = first
   for start in from..to by lanes {
     invariant start == block.start + next * lanes and first <= next <= last
-    invariant block.start == old block.start and block.end == old block.end
     invariant block.is_right(program, first, next)
       and block.found.size == max(old block.found.size, next)
-    invariant every index in 0..old block.found.size {
-      first <= index < next or block.found[index] == (old block.found)[index]
-    }
 
     invariant block.entries.count <= old block.entries.count + 2 * lanes * (next - first)
-    invariant near.inherits(program, start, near_window)
-      and longest.inherits(program, start, window_size)
     invariant if next == first {
       (if inherited.near is some(distance) {
         near.carried.end == meaning.match_end(program, from, distance)
@@ -120,7 +114,6 @@ pub simd fn fill(
     }
 
     invariant swept.is_empty() or sweep.are_results(swept, program, chains, start, swept.size)
-    invariant excess_work <= 4 * max_steps * start
 
     has_keys = start + lanes + sweep.limit <= program.size
     if excess_work > work_before_sweeping and swept.is_empty() and has_keys {
@@ -379,7 +372,6 @@ inline fn Best.improve(
   claim 0 < result <= max_steps
   claim @end == old @end or @is_longest(program, chains, start, window, lane)
 
-  proof finds_place(chains, program, at)
   place = chains.place(at)
   chain = chains.entries[place - search_depth..][..search_depth + 1]
   reach = Int(chain[search_depth] -% chain[0])
@@ -387,7 +379,6 @@ inline fn Best.improve(
   while steps <= search_depth and to_pass < program.size {
     invariant first_steps <= steps <= max_steps and misses <= steps and to_pass >= at + 2
     invariant @is_right(program, chains, start, window) and @is_open(start, lane)
-    invariant @end == old @end or @is_longest(program, chains, start, window, lane)
     decreases max_steps - steps
 
     distance = chain[search_depth] -% chain[search_depth - steps]
@@ -401,7 +392,6 @@ inline fn Best.improve(
         (@end, to_pass, misses) = (end, end, 0)
         @ends[at % lanes] = end_offset(end, at - at % lanes)
         @steps[at % lanes] = u8(steps)
-        prove @is_longest(program, chains, start, window, lane)
       }
     } else {
       proof gaps_add_up(chains.entries, place - search_depth, place - steps, place)
@@ -433,19 +423,13 @@ inline fn match_end(program: [u8], at: Size, distance: Size) -> Size {
 
   var end = at
   while end + 32 <= program.size {
-    invariant at <= end and meaning.is_match(program, at, end, distance)
-
     (earlier, wanted) = (program[end - distance..][..32], program[end..][..32])
     different = masks.bitmask_x32(k => earlier[k] != wanted[k])
     if different != 0 { return end + different.trailing_zeros() }
     end += 32
   }
 
-  while end < program.size and program[end - distance] == program[end] {
-    invariant at <= end and meaning.is_match(program, at, end, distance)
-
-    end += 1
-  }
+  while end < program.size and program[end - distance] == program[end] { end += 1 }
 
   end
 }

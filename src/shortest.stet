@@ -65,7 +65,6 @@ proof fn no_encoding_is_shorter(problem: Problem, stream: [u8], at: Int) {
   if meaning.starts_whole(stream) {
     step = meaning.first_step(stream)
     move = Move { form: form_of(step), length: step.length }
-    prove problem.allows(at, move) and move.size() == step.size
     no_move_is_cheaper(problem, at, move)
     no_encoding_is_shorter(problem, stream[step.size..], at + step.length)
   }
@@ -168,13 +167,6 @@ pub proof fn no_move_is_cheaper(problem: Problem, at: Int, move: Move) {
   claim problem.least(at) <= move.size() + problem.least(at + move.length)
 
   every_length_is_tried(problem, at, move.length, max_length)
-  cheapest = problem.cheapest_move(at, move.length)
-  prove problem.allows(at, cheapest)
-    and cheapest.size() <= move.size()
-    and cheapest.length == move.length
-  unfold problem.least(at)
-  unfold problem.least(at + move.length)
-  unfold problem.least_up_to(at, move.length)
 }
 
 // Literals cost a byte each, and at most three more.
@@ -226,12 +218,6 @@ pub proof fn true_matches_are_sound(problem: Problem, program: [u8]) {
   require match_table.are_true(problem.found, program),
     0 <= problem.size <= problem.found.size * lanes
   claim problem.is_sound()
-
-  prove every at in 1..problem.found.size * lanes { problem.inherits(at, at - 1) } by {
-    group = problem.found[at / lanes]
-    prove group.is_true(program, at / lanes * lanes)
-    if at % lanes == 0 { prove group.follows(problem.found[at / lanes - 1], at) }
-  }
 }
 
 pub proof fn matches_go_on(problem: Problem, earlier: Int, at: Int) {
@@ -239,10 +225,7 @@ pub proof fn matches_go_on(problem: Problem, earlier: Int, at: Int) {
   claim problem.inherits(at, earlier)
   decreases at - earlier
 
-  if earlier < at {
-    matches_go_on(problem, earlier, at - 1)
-    prove problem.inherits(at, at - 1)
-  }
+  if earlier < at { matches_go_on(problem, earlier, at - 1) }
 }
 
 // What's left of a command costs no more than the whole, unless two bytes are left of a repeat.
@@ -312,10 +295,6 @@ pub proof fn offers_are_true(problem: Problem, program: [u8], at: Int) {
   require problem.is_of(program), 0 <= at < program.size
   claim problem.near(at).is_true(program, at, near_window)
   claim problem.longest(at).is_true(program, at, window_size)
-
-  prove problem.found[at / lanes].is_true(program, at / lanes * lanes)
-
-  unfold problem.found[at / lanes].is_true(program, at / lanes * lanes)
 }
 
 // Whether a command's size and its end's cost add up to the position's cost.
@@ -331,7 +310,6 @@ pub proof fn best_move_stays_inside(problem: Problem, program: [u8], at: Int, mo
   require problem.is_of(program), 0 <= at < program.size, problem.is_best_move(at, move)
   claim at + move.length <= program.size
 
-  offers_are_true(problem, program, at)
   if move.form.is_literals() and at + move.length > program.size {
     no_move_is_cheaper(problem, at, Move { form: move.form, length: program.size - at })
   }
@@ -368,11 +346,7 @@ pub proof fn shortest_streams_join(
   claim problem.is_shortest(first + second, program, from, to)
   decreases first.size
 
-  if first.is_empty() {
-    prove first + second == second
-  } else {
-    prove (first + second)[..first.size] == first
-    meaning.keeps_first_step(first + second, first.size)
+  if not first.is_empty() {
     step = meaning.first_step(first)
     shortest_streams_join(
       problem,
@@ -383,8 +357,6 @@ pub proof fn shortest_streams_join(
       middle,
       to,
     )
-    prove (first + second)[step.size..] == first[step.size..] + second
-    prove meaning.starts_right(first + second, program, from)
   }
 }
 
@@ -440,8 +412,4 @@ pub proof fn group_has_matches(problem: Problem, block: Block, group: Group, sta
     problem.near(start + lane) == found.near[lane]
       and problem.longest(start + lane) == found.longest[lane]
   }
-
-  unfold block.entries.hold(group, start, found)
-  unfold match_table.never_fall(found.near, start)
-  unfold match_table.never_fall(found.longest, start)
 }

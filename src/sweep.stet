@@ -87,28 +87,9 @@ pub simd fn run(program: [u8], chains: Chains, from: Size) -> List<u32> {
   var alive = [u64(0); search_depth]
   var oldest_near: Size = 0, oldest: Size = 0
   for place in search_depth..entries.size - end_padding by lanes {
-    spec shift = search_depth + (place - search_depth - 1) % tile_size + 1 - place
-
-    invariant if place > search_depth {
-      has_keys(columns, keys, entries, max(place - search_depth, search_depth), place, shift)
-    }
-
-    invariant are_results(found, program, chains, from, place)
-    invariant is_oldest(entries, place, near_window, oldest_near)
-    invariant is_oldest(entries, place, window_size, oldest)
-
     at = search_depth + (place - search_depth) / lanes % (tile_size / lanes) * lanes
     prove at == search_depth + (place - search_depth) % tile_size
     if at == search_depth { start_tile(edit columns) }
-
-    prove has_keys(
-      columns,
-      keys,
-      entries,
-      max(place - search_depth, search_depth),
-      place,
-      at - place,
-    )
 
     ahead = entries[place..][..lanes + search_depth]
     copy_keys(edit columns, at, keys, ahead[..lanes])
@@ -123,11 +104,7 @@ pub simd fn run(program: [u8], chains: Chains, from: Size) -> List<u32> {
 
     // An earlier position only matters as a link from a later one.
     var latest: u32 = 0
-    for k, entry in ahead {
-      invariant every other in place..place + k { entries[other] & offset_mask <= latest }
-
-      latest = max(latest, entry & offset_mask)
-    }
+    for entry in ahead { latest = max(latest, entry & offset_mask) }
 
     proof stays_oldest(entries, place, place + lanes, near_window, oldest_near)
     proof stays_oldest(entries, place, place + lanes, window_size, oldest)
@@ -135,9 +112,6 @@ pub simd fn run(program: [u8], chains: Chains, from: Size) -> List<u32> {
 
     near_depths = depths(entries, place, near_window, edit oldest_near)
     far_depths = depths(entries, place, window_size, edit oldest)
-    prove every k in 0..lanes { near_depths[k] <= far_depths[k] <= search_depth } by {
-      depths_follow_windows(entries, place + k)
-    }
 
     (near, longest) = compare(columns, at, near_depths, far_depths, edit alive)
     prove every k in 0..lanes {
@@ -175,8 +149,6 @@ pub simd fn run(program: [u8], chains: Chains, from: Size) -> List<u32> {
 
     edit results = found[place..][..lanes]
     for k in 0..lanes {
-      invariant are_results(found, program, chains, from, place + k)
-
       results[k] = as_result(near.lengths[k], near.steps[k], longest.lengths[k], longest.steps[k])
     }
   }
@@ -531,9 +503,6 @@ inline fn try_survivors(
     index = half * lanes + bit
     prove every steps in search_depth + 1 - index..search_depth + 1 - low - tried {
       steps > deepest or are_alive(0, columns, at, steps, first)
-    } by {
-      prove not has_bit(left, search_depth - steps - low)
-        and alive[search_depth - steps] == (old alive)[search_depth - steps]
     }
 
     prove are_nearest(nearest, columns, at, first, search_depth + 1 - index, deepest)
@@ -542,13 +511,6 @@ inline fn try_survivors(
     kept |= u64(matched != 0) << bit
     left = masks.clear_first_set_bit(left)
     spec tried = bit + 1
-  }
-
-  prove every steps in search_depth + 1 - low - lanes..search_depth + 1 - low - tried {
-    steps > deepest or are_alive(0, columns, at, steps, first)
-  } by {
-    prove not has_bit(left, search_depth - steps - low)
-      and alive[search_depth - steps] == (old alive)[search_depth - steps]
   }
 
   kept
@@ -586,23 +548,7 @@ inline fn try_steps<count>(
 
   var still_alive: u64 = 0
   for k in 0..lanes {
-    invariant every j in 0..lanes {
-      has_bit(still_alive, j) == (j < k and shared(columns, at + j, steps) >= first + count)
-    }
-
-    invariant every c in 0..count {
-      every j in 0..lanes {
-        nearest[c][j]
-          == if j < k and shared(columns, at + j, steps) > first + c {
-            steps
-          } else {
-            (old nearest)[c][j]
-          }
-      }
-    }
-
     var is_same = (alive >> k) & 1 == 1
-    prove is_same == has_bit(alive, k)
     for column in 0..count {
       invariant is_same == (shared(columns, at + k, steps) >= first + column)
       invariant every c in 0..count {

@@ -71,7 +71,6 @@ proof fn right_cuts_join(stream: [u8], program: [u8], cuts: [Cut], k: Int) {
   claim leads_to(stream, program, cuts[k], cuts[k + 1])
 
   (from, to) = (cuts[k], cuts[k + 1])
-  prove stream[..to.consumed][..from.consumed] == stream[..from.consumed]
   meaning.rest_writes(stream[..to.consumed], from.consumed, program, 0, from.written, to.written)
 }
 
@@ -87,8 +86,6 @@ proof fn takes_a_step(stream: [u8], program: [u8], from: Cut, to: Cut) {
     from.written + step.length,
     to.written,
   )
-
-  meaning.keeps_first_step(stream[from.consumed..], to.consumed - from.consumed)
 }
 
 // Whether the commands from a cut up to `consumed` write the program up to `written`, with this
@@ -126,9 +123,6 @@ simd fn greatest_lead(stream: [u8], program: [u8], from: Cut, to: Cut) -> Int? {
   var consumed = from.consumed, written = from.written, lead = written - consumed
   while consumed < to.consumed {
     invariant is_traced(stream, program, from, consumed, written, lead)
-    invariant if leads_to(stream, program, from, to) {
-      leads_to(stream, program, Cut { consumed, written }, to)
-    }
 
     proof if leads_to(stream, program, from, to) {
       takes_a_step(stream, program, Cut { consumed, written }, to)

@@ -96,10 +96,7 @@ proof fn numbers_follow_counts(stretch: Stretch, low: Int, high: Int) {
 
   decreases high - low
 
-  if low < high {
-    numbers_follow_counts(stretch, low, high - 1)
-    prove stretch.tally(stretch.end, high - 1) >= 0
-  }
+  if low < high { numbers_follow_counts(stretch, low, high - 1) }
 }
 
 proof fn place_is_in_chain(stretch: Stretch, at: Int) {
@@ -110,8 +107,6 @@ proof fn place_is_in_chain(stretch: Stretch, at: Int) {
     <= stretch.place(at) - search_depth
     < stretch.below(stretch.end, hash + 1)
     <= stretch.end - stretch.base
-
-  tally_grows(stretch, at + 1, stretch.end, hash)
 }
 
 // The places are in order of hash, and then of position.
@@ -128,7 +123,6 @@ proof fn places_are_ordered(stretch: Stretch, early: Int, late: Int) {
   place_is_in_chain(stretch, early)
   place_is_in_chain(stretch, late)
   tally_grows(stretch, early + 1, late, early_hash)
-  if early_hash < late_hash { numbers_follow_counts(stretch, early_hash + 1, late_hash) }
   if late_hash < early_hash { numbers_follow_counts(stretch, late_hash + 1, early_hash) }
 }
 
@@ -196,17 +190,12 @@ proof fn neighbors_are_linked(stretch: Stretch, chains: Chains, place: Int) {
   (before, own) = (chains.entries[place - 1], chains.entries[place])
   if place == search_depth {
     numbers_follow_counts(stretch, 0, hash)
-    labels_differ(0, 1, 0, at - stretch.base, before, own)
   } else {
     place_is_taken(stretch, place - 1, 1 << hash_bits)
     other = stretch.position(place - 1, stretch.end)
     other_hash = hash_of(stretch.program, other)
-    place_is_in_chain(stretch, other)
     places_are_ordered(stretch, min(at, other), max(at, other))
-    if other_hash < hash {
-      numbers_follow_counts(stretch, other_hash + 1, hash)
-      prove stretch.number(hash) == stretch.number(other_hash) + 1
-    }
+    if other_hash < hash { numbers_follow_counts(stretch, other_hash + 1, hash) }
 
     (low, high) = (stretch.number(other_hash), stretch.number(hash))
     labels_differ(low, high, other - stretch.base, at - stretch.base, before, own)
@@ -219,16 +208,12 @@ proof fn padding_follows(stretch: Stretch, entries: [u32]) {
   spec place = entries.size - end_padding
   claim entries[place] -% entries[place - 1] < 2 * next_chain
 
-  if stretch.base == stretch.end {
-    numbers_follow_counts(stretch, 0, 1 << hash_bits)
-  } else {
+  if stretch.base < stretch.end {
     place_is_taken(stretch, place - 1, 1 << hash_bits)
     at = stretch.position(place - 1, stretch.end)
     hash = hash_of(stretch.program, at)
     place_is_in_chain(stretch, at)
     numbers_follow_counts(stretch, hash + 1, 1 << hash_bits)
-    (low, high) = (stretch.number(hash), stretch.number(1 << hash_bits))
-    labels_differ(low, high, at - stretch.base, 0, entries[place - 1], entries[place])
   }
 }
 
@@ -259,10 +244,7 @@ proof fn sorted_chains_are_right(stretch: Stretch, chains: Chains) {
   }
 
   prove every k in 0..chains.places.size { chains.is_placed(k) } by {
-    if chains.from + k < stretch.end {
-      place_is_in_chain(stretch, chains.from + k)
-      prove chains.entries[chains.places[k]] == stretch.entry(chains.from + k)
-    }
+    if chains.from + k < stretch.end { place_is_in_chain(stretch, chains.from + k) }
   }
 }
 
@@ -288,11 +270,6 @@ proof fn next_cursor(stretch: Stretch, hash: Int, cursor: u32, count: u32) {
   require cursor == stretch.label(hash) + stretch.next_place(stretch.base, hash)
   claim cursor +% (count | (min(count, 1) * next_chain))
     == stretch.label(hash + 1) + stretch.next_place(stretch.base, hash + 1)
-
-  prove count < next_chain
-  prove count | (min(count, 1) * next_chain) == count + min(count, 1) * next_chain by {
-    joins_parts(next_chain, count)
-  }
 }
 
 proof fn hash_settles_first_byte(a: u8, b: u8, second: u8, third: u8) {
@@ -313,7 +290,6 @@ proof fn candidate_has_same_hash(chains: Chains, program: [u8], place: Int, step
 
   decreases steps
 
-  prove chains.is_linked(program, place)
   if steps > 0 {
     gaps_add_up(chains.entries, place - steps, place - 1, place)
     candidate_has_same_hash(chains, program, place - 1, steps - 1)
@@ -325,8 +301,5 @@ proof fn gap_is_bounded(entries: [u32], early: Int, late: Int) {
   claim gap(entries, early, late) <= (late - early) * 2 * next_chain
   decreases late - early
 
-  if early < late {
-    gap_is_bounded(entries, early, late - 1)
-    prove entries[late] -% entries[late - 1] < 2 * next_chain
-  }
+  if early < late { gap_is_bounded(entries, early, late - 1) }
 }

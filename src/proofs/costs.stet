@@ -24,21 +24,6 @@ spec fn Place.is_followed_by(self, costs: [u8]) -> Bool {
     and every i in lanes..costs.size { costs[i] == @problem.least(@start + i) % 256 }
 }
 
-proof fn low_bytes_compare(cost: Int, other: Int, low: u8, other_low: u8) {
-  require cost >= 0,
-    other >= 0,
-    -100 <= cost - other <= 100,
-    low == cost % 256,
-    other_low == other % 256
-  claim difference(low, other_low) == cost - other
-  claim low +% (level -% other_low) == level + cost - other
-}
-
-proof fn low_byte_comes_back(cost: Int, other: Int, relative_cost: u8, other_low: u8) {
-  require cost >= 0, other >= 0, relative_cost == level + cost - other, other_low == other % 256
-  claim relative_cost +% (0 -% (level -% other_low)) == cost % 256
-}
-
 proof fn costs_fit_a_byte(place: Place) {
   require place.is_valid()
   claim every k in 0..lanes { level - 1 <= place.cost(k) <= level + 2 + lanes - k }
@@ -105,12 +90,7 @@ proof fn short_literals_are_tried(place: Place, lows: Row, lane: Lane) {
   claim place.is_bound(lane, low + 1 + lanes - lane, by_short_literals)
 
   shortest.literals_reach(place.problem, place.start + lane, place.start + lanes)
-  if lane > 0 {
-    low_is_cheapest(place, lows, lane, lane - 1)
-    prove low <= place.cost(lanes + 0) + 0
-    end = lane + place.problem.first_move(place.start + lane).length - lanes
-    if place.stage(lane) == by_short_literals { prove low <= place.cost(lanes + end) + end }
-  }
+  if lane > 0 { low_is_cheapest(place, lows, lane, lane - 1) }
 }
 
 // What long literals cost from a lane to the exit with this saving, if it's in reach.
@@ -138,15 +118,10 @@ proof fn long_literals_are_tried(place: Place, lane: Lane, best: Int, next: Exit
   claim if next[1] == no_exit { lower == impossible }
 
   exit_is_reached(place, lane, next[1], 2)
-  exit_is_reached(place, lane, next[2], 3)
-  if next[2] != no_exit {
-    prove saving_at(place.problem, place.start + lanes, next[2]) >= 2
-  }
 
   if place.stage(lane) == by_long_literals {
     end = place.start + lane + place.problem.first_move(place.start + lane).length
     shortest.literals_reach(place.problem, place.start + lanes, end)
-    prove saving_at(place.problem, place.start + lanes, end) <= 3
   }
 }
 
@@ -250,10 +225,8 @@ proof fn settled_lanes_are_level(place: Place, best: Row, after_next: Row, lane:
   decreases lanes - lane
 
   if lane < lanes {
-    prove place.is_bound(lane, best[lane], by_long_repeat)
     end = lane + place.problem.first_move(place.start + lane).length
     if end <= lanes { settled_lanes_are_level(place, best, after_next, end) }
-    if lanes < end <= 2 * lanes { prove after_next[end - lanes - 1] == place.cost(end) }
   }
 }
 
@@ -321,8 +294,6 @@ proof fn every_move_is_tried(
   claim min(min(min(best, far), near), literals) == place.cost(lane)
 
   shortest.literals_reach(place.problem, place.start + lane, place.start + end)
-  other = lane + place.problem.first_move(place.start + lane).length
-  if other < lanes { prove literals <= 1 + other - lane + place.cost(other) }
 }
 
 proof fn exit_is_nearest(place: Place, next: Exits, saving: Int, first: Int, exit: Int) {
@@ -347,12 +318,7 @@ proof fn exit_is_nearest(place: Place, next: Exits, saving: Int, first: Int, exi
   prove every end in start..min(exit, start + Form.long_literals.max_length + 1) {
     saving_at(problem, start, end) < saving
   } by {
-    if end < start + first {
-      prove place.cost(end - start) + end - start > place.cost(0) - saving
-    } else {
-      shortest.literals_reach(problem, start + lanes, end)
-      prove saving_at(problem, start + lanes, end) < still_to_save
-    }
+    if end >= start + first { shortest.literals_reach(problem, start + lanes, end) }
   }
 }
 
@@ -370,12 +336,8 @@ proof fn exit_starts_best(problem: Problem, at: Int, next: Int, exits: Exits) {
   }
 
   shortest.literals_reach(problem, at, next)
-  if exits.get(saving - 1) is some(end) and end - at <= Form.long_literals.max_length {
-    shortest.literals_reach(problem, at, end)
-  }
 
   if problem.first_move(at).form is :long_literals {
     shortest.literals_reach(problem, next, at + problem.first_move(at).length)
-    prove saving_at(problem, next, at + problem.first_move(at).length) == saving
   }
 }

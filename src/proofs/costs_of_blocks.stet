@@ -41,43 +41,6 @@ spec fn Costs.starts_like(self, other: Costs, to: Int) -> Bool {
     and every i in 0..to / lanes { @exits.get(i) == other.exits.get(i) }
 }
 
-proof fn chunk_is_drafted(block: Block, found: [Found], costs: [u8], exits: [Exits], end: Int) {
-  require block.start <= end <= min(costs.size, exits.size * lanes), end % lanes == 0
-
-  spec own_costs = costs[block.start..end]
-  spec own_exits = exits[block.start / lanes..end / lanes]
-
-  require are_solved(
-    alone(block, found),
-    own_costs,
-    own_exits,
-    block.start,
-    block.start,
-    block.end.round_up(lanes),
-  )
-
-  claim is_drafted(block, found, costs, exits)
-
-  prove every at in block.start..block.end.round_up(lanes) {
-    costs[at] == alone(block, found).least(at) % 256
-  } by {
-    prove costs[at] == own_costs[at - block.start]
-  }
-
-  prove every index in block.start / lanes..block.end.ceil_div(lanes) {
-    are_exits(alone(block, found), index * lanes, exits[index])
-  } by {
-    prove exits[index] == own_exits[index - block.start / lanes]
-  }
-}
-
-proof fn draft_is_kept(block: Block, found: [Found], before: Costs, after: Costs, to: Int) {
-  require is_drafted(block, found, before.low_bytes, before.exits), after.starts_like(before, to)
-  require block.start < block.end <= to, to % lanes == 0
-  require after.low_bytes.size == before.low_bytes.size, after.exits.size == before.exits.size
-  claim is_drafted(block, found, after.low_bytes, after.exits)
-}
-
 // Whether these are whole groups of the block, which only pass the problem's end where it does.
 spec fn can_solve(problem: Problem, block: Block, from: Int, to: Int) -> Bool {
   problem.is_sound()
@@ -89,24 +52,9 @@ spec fn can_solve(problem: Problem, block: Block, from: Int, to: Int) -> Bool {
     and (to <= min(block.end, problem.size) or block.end == problem.size)
 }
 
-proof fn low_bytes_subtract(cost: Int, other: Int, low: u8, other_low: u8) {
-  require cost >= 0, other >= 0, low == cost % 256, other_low == other % 256
-  claim low -% other_low == (cost - other).floor_mod(256)
-}
-
-proof fn nothing_is_saved_after_end(problem: Problem) {
-  claim every start: Int {
-    if start >= problem.size { are_exits(problem, start, [no_exit; 3]) }
-  }
-}
-
 proof fn shorter_problem_is_sound(problem: Problem, shorter: Problem) {
   require problem.is_sound(), shorter.found == problem.found, 0 <= shorter.size <= problem.size
   claim shorter.is_sound()
-
-  prove every at in 1..problem.found.size * lanes { shorter.inherits(at, at - 1) } by {
-    shortest.matches_go_on(problem, at - 1, at)
-  }
 }
 
 spec fn excess(problem: Problem, other: Problem, at: Int) -> Int {
@@ -146,13 +94,10 @@ proof fn excess_is_no_more(
   shortest.matches_go_on(problem, at, from - 1)
   if end <= reach {
     shortest.no_move_is_cheaper(problem, at, move)
-    prove excess(problem, other, end) == excess(problem, other, from)
   } else {
-    prove move.form is :long_literals
     saving = saving_at(other, from, end)
     shortest.literals_reach(other, from, end)
     exit = if saving <= 0 { from } else { exits[saving - 1] }
-    prove from <= exit <= end and saving_at(problem, from, exit) >= saving
     shortest.literals_reach(problem, at, exit)
   }
 }
@@ -171,8 +116,6 @@ proof fn excess_is_exact(problem: Problem, other: Problem, from: Int, to: Int) {
     excess_is_exact(problem, other, from, to - 1)
     shortest.costs_are_close(problem, to - 1, to)
     shortest.costs_are_close(other, to - 1, to)
-    prove excess(problem, other, to - 1) == excess(problem, other, from)
-    prove excess(problem, other, to) == excess(problem, other, from)
   }
 }
 
@@ -192,11 +135,6 @@ proof fn excess_spreads_back(
   if start < from {
     excess_spreads_back(problem, other, start + 1, from, reach, exits)
     excess_is_no_more(problem, other, start, from, reach, exits)
-    prove every later in start + 1..reach + 1 {
-      excess(other, problem, later) == excess(other, problem, from)
-    } by {
-      prove excess(problem, other, later) == excess(problem, other, from)
-    }
 
     excess_is_no_more(other, problem, start, from, reach, exits)
   }
@@ -222,20 +160,11 @@ proof fn exit_is_kept(
   } by {
     if saving_at(problem, start, end) >= saving {
       saving_carries_over(problem, other, start, from, exits, end)
-      prove saving_at(other, start, nearest_as_good(problem, from, exits, end)) < saving
     }
   }
 
   if exit != no_exit {
-    prove every at in start..from + 1 {
-      excess(other, problem, at) == excess(other, problem, from)
-    } by {
-      prove excess(problem, other, at) == excess(problem, other, from)
-    }
-
     saving_carries_over(other, problem, start, from, exits, exit)
-    nearest = nearest_as_good(other, from, exits, exit)
-    prove saving_at(problem, start, nearest) >= saving
   }
 }
 
@@ -260,7 +189,6 @@ proof fn saving_carries_over(
   claim start <= nearest <= end
     and saving_at(other, start, nearest) >= saving_at(problem, start, end)
 
-  prove excess(problem, other, start) == excess(problem, other, min(end, from))
   if end > from { shortest.literals_reach(problem, from, end) }
 }
 
@@ -292,11 +220,6 @@ proof fn rest_of_block_shifts(
   own = exits[from / lanes]
   excess_is_exact(problem, other, from, reach)
   excess_spreads_back(problem, other, start, from, reach, own)
-  prove every at in start..from {
-    problem.least(at) % 256 == (other.least(at) % 256 + shift) % 256
-  } by {
-    prove excess(problem, other, at).floor_mod(256) == shift
-  }
 
   prove every index in start / lanes..from / lanes {
     are_exits(problem, index * lanes, exits[index])

@@ -30,18 +30,12 @@ proof fn low_bytes_add_up(problem: Problem, at: Int, ahead: [u8], move: Move) {
     == problem.adds_up(at, move)
 
   shortest.costs_are_close(problem, at, at + move.length)
-  prove ahead[0] == problem.least(at + 0) % 256
 }
 
 // If a shortest stream starts with this form, its first length is within the match.
 proof fn first_length_is_allowed(problem: Problem, at: Int, form: Form, length: Int) {
   require is_first_length(problem, at, form, length), at < problem.size
   claim if problem.first_move(at).form == form { length <= problem.first_move(at).length }
-
-  prove problem.adds_up(at, Move {
-    form: problem.first_move(at).form,
-    length: problem.first_move(at).length,
-  })
 }
 
 // Every cost within a long repeat is close, so the first with the right low byte is the right one.
@@ -57,7 +51,6 @@ proof fn long_repeat_is_found(problem: Problem, program: [u8], at: Int, ahead: [
   claim problem.is_best_move(at, Move { form: :long_repeat, length })
 
   best = problem.first_move(at).length
-  shortest.offers_are_true(problem, program, at)
   prove ahead[0] == problem.least(at + 0) % 256 and ahead[best] == rest
   shortest.costs_in_a_match_are_close(problem, at, at, at + length)
   if length < min_repeat { shortest.literals_reach(problem, at, at + length) }
@@ -91,15 +84,6 @@ proof fn command_is_shortest(
   require problem.is_of(program), is_spelled(stream, command, problem, program, at)
   require problem.is_best_move(at, Move { form: command.form, length: command.length })
   claim problem.is_shortest(stream, program, at, at + command.length)
-
-  shortest.offers_are_true(problem, program, at)
-  prove meaning.starts_right(stream, program, at)
-  prove problem.is_shortest(
-    stream[stream.size..],
-    program,
-    at + command.length,
-    at + command.length,
-  )
 }
 
 // No writer's bytes come near this, even with those that are skipped.

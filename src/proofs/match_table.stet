@@ -40,7 +40,6 @@ proof fn entry_is_in_track(track: Track, lane: Lane) {
     <= track.changes.count_ones()
     == rank(track.changes, lanes)
 
-  bits_give_rank(track.changes, lanes - 1)
   rank_grows(track.changes, 1, lane + 1)
   rank_grows(track.changes, lane + 1, lanes)
 }
@@ -68,5 +67,4 @@ proof fn group_is_kept(before: Entries, after: Entries, group: Group, start: Int
   claim after.hold(group, start, found)
 
   track_is_kept(before, after, group.near(), start, found.near)
-  track_is_kept(before, after, group.longest(), start, found.longest)
 }

@@ -27,15 +27,6 @@ spec fn hands_on(block: Block, carried: Carried) -> Bool {
   block.found.last() is some(last) and last.hands_on(carried, block.end.round_up(lanes))
 }
 
-proof fn rest_goes_on(seen: [u8], program: [u8], found: Match, start: Int, window: Int) {
-  require seen.is_prefix_of(program), found.is_real(seen, start - 1, window)
-  require found.end >= start + min_repeat
-  claim meaning.match_end(seen, start, found.distance) == found.end
-  claim meaning.match_end(program, start, found.distance) >= found.end
-
-  meaning.rest_ends_alike(seen, start - 1, start, found.distance)
-}
-
 // Inheriting the distances that a group hands on is as good as keeping its matches.
 proof fn hands_over(
   before: Found,
@@ -51,11 +42,6 @@ proof fn hands_over(
   claim carried.fits(start)
   claim if after.continues(carried, program, start) { after.follows(before, start) }
   claim if after.follows(before, start) { after.continues(carried, seen, start) }
-
-  (near, longest) = (before.near[lanes - 1], before.longest[lanes - 1])
-  prove near.is_real(seen, start - 1, near_window) and longest.is_real(seen, start - 1, window_size)
-  if near.end >= start + min_repeat { rest_goes_on(seen, program, near, start, near_window) }
-  if longest.end >= start + min_repeat { rest_goes_on(seen, program, longest, start, window_size) }
 }
 
 // The same, for the group of a block that ends at `end`, and any that comes after it.
@@ -109,11 +95,6 @@ proof fn real_matches_are_true(found: Found, seen: [u8], program: [u8], start: I
   require seen.is_prefix_of(program), found.is_real(seen, start)
   require match_table.never_fall(found.near, start), match_table.never_fall(found.longest, start)
   claim found.is_true(program, start)
-
-  prove every lane in 0..lanes {
-    found.near[lane].is_real(seen, start + lane, near_window)
-      and found.longest[lane].is_real(seen, start + lane, window_size)
-  }
 }
 
 // Whether each block is searched, and has what's left of the matches of the one before it.
@@ -131,9 +112,6 @@ proof fn drafts_join(drafts: [Draft], blocks: [Block], program: [u8], block_size
   claim are_joined(blocks, program, block_size)
 
   prove every i in 1..blocks.size { follows(blocks[i], blocks[i - 1]) } by {
-    prove drafts[i - 1].is_numbered(program, block_size, i - 1, 3)
-      and drafts[i].is_numbered(program, block_size, i, 3)
-    prove drafts[i - 1].block.end == drafts[i].block.start
     blocks_join(drafts[i - 1].block, drafts[i], program, drafts[i].block.end)
   }
 }
@@ -156,15 +134,7 @@ proof fn joined_blocks_are_true(blocks: [Block], program: [u8], block_size: Int,
       found[index].is_true(program, index * lanes)
     } by {
       seen = program[..min(block.end + max_length, program.size)]
-      prove found[index] == block.found[index - before.size]
       real_matches_are_true(found[index], seen, program, index * lanes)
-    }
-
-    prove every index in max(before.size, 1)..found.size {
-      found[index].follows(found[index - 1], index * lanes)
-    } by {
-      prove found[index] == block.found[index - before.size]
-      if index == before.size { prove blocks[count - 2].is_part_of(before) }
     }
   }
 }
@@ -173,6 +143,4 @@ proof fn joined_blocks_divide(blocks: [Block], program: [u8], block_size: Int) {
   require are_joined(blocks, program, block_size), block_size > 0, block_size % lanes == 0
   require blocks.size == program.size.ceil_div(block_size)
   claim match_table.divide(blocks, program.size)
-
-  if blocks.size > 1 { prove blocks[0].end == block_size }
 }

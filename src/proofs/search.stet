@@ -102,11 +102,6 @@ proof fn found_is_real(
 
   if lane >= 0 {
     found_is_real(best, program, chains, start, window, lane - 1)
-    prove best.ends[lane] == 0 or best.has_match(program, chains, start, window, lane)
-    prove found.is_real(program, start + lane, window)
-    if found.end >= start + lane + min_repeat {
-      meaning.rest_ends_alike(program, start + lane, start + lane + 1, found.distance)
-    }
   }
 }
 
@@ -125,9 +120,6 @@ proof fn all_found_are_real(best: Best, program: [u8], chains: Chains, start: In
   } by {
     found_is_real(best, program, chains, start, window, lane)
   }
-
-  found_is_real(best, program, chains, start, window, 0)
-  found_is_real(best, program, chains, start, window, lanes - 1)
 }
 
 // Whether the chains have the group's positions, and as far on as a match that's searched can end.

@@ -31,17 +31,13 @@ proof fn is_too_old_before_cutoff(entries: [u32], first: Int, lane: Int, window:
     == (other < cutoff(entries, first, lane, window))
 
   (place, edge) = (first + lane, cutoff(entries, first, lane, window))
-  gaps_add_up(entries, min(other, place), min(other, place), max(other, place))
   if edge <= other <= place { gaps_add_up(entries, edge, other, place) }
-  if other < edge { prove gap(entries, other, place) > window }
 }
 
 proof fn stays_too_old(entries: [u32], old_place: Int, place: Int, later: Int, window: Int) {
   require are_rising(entries), 0 <= old_place <= place <= later < entries.size
   require later - old_place <= 2 * search_depth, gap(entries, old_place, place) > window
   claim gap(entries, old_place, later) > window
-
-  gaps_add_up(entries, old_place, place, later)
 }
 
 // Whether no candidate of this place or a later one comes before `oldest`.
@@ -73,7 +69,6 @@ proof fn cutoffs_rise(entries: [u32], first: Int, lane: Int, window: Int, oldest
   }
 
   if last_edge < edge { stays_too_old(entries, last_edge, place, first + 15, window) }
-  if edge > first - search_depth { stays_too_old(entries, edge - 1, place, first + 16, window) }
   if edge < place - search_depth { gaps_add_up(entries, edge, place - search_depth, place) }
 }
 
@@ -98,9 +93,7 @@ spec fn top_bits(count: Int, rounds: Int) -> Int {
 proof fn next_bit(count: Int, round: Int, found: u32) {
   require 0 <= round < 5, found == top_bits(count, round)
   claim top_bits(count, round + 1)
-      == if (found | (15 >> round)) % 32 < count { found | (16 >> round) } else { found } by {
-    cases round
-  }
+    == if (found | (15 >> round)) % 32 < count { found | (16 >> round) } else { found }
 }
 
 proof fn counts_low_bits(mask: u32, count: Int) {
@@ -206,13 +199,6 @@ spec fn has_keys(
   }
 }
 
-proof fn depths_follow_windows(entries: [u32], place: Int) {
-  claim 0
-    <= depth(entries, place, near_window)
-    <= depth(entries, place, window_size)
-    <= search_depth
-}
-
 proof fn columns_show_match(
   program: [u8],
   chains: Chains,
@@ -247,11 +233,4 @@ proof fn columns_show_match(
     columns[column].get(at) == program[own + 1 + column]
       and columns[column].get(at - steps) == program[earlier + 1 + column]
   }
-
-  prove every i in own + 1..own + length { program[i] == program[i - (own - earlier)] } by {
-    prove columns[i - own - 1].get(at) == columns[i - own - 1].get(at - steps)
-  }
-
-  prove program[own + 1] == program[earlier + 1] and program[own + 2] == program[earlier + 2]
-  prove meaning.is_match(program, own, own + length, own - earlier)
 }
