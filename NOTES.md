@@ -4,7 +4,7 @@
 - SPEC.md doesn't say whether the image's header has to fit in the simulated memory. Here it doesn't: the loader reads the header first, to learn how much memory to use, and only the packed bytes go in. The margin counts neither the header nor the loader's own code.
 
 ## Rules that must always hold
-1. Loading an image gives back exactly the program that was packed, even one that won't compress.
+1. Every program of up to 2 GiB packs, and loading its image gives back exactly that program, even one that won't compress.
 2. With the recorded margin, no write lands on a packed byte that's still to be read.
 3. The recorded margin is the smallest that works: one byte less isn't enough.
 4. A truncated or damaged image is refused, and no image makes the loader crash, hang or touch anything outside the simulated memory.

@@ -49,24 +49,37 @@ bench/make_load.py makes twelve such programs, and bench/time_load.py compares b
 | image.stet | Checks and loads an image. The header's format is at the top |
 | packer.stet | Puts those together to make an image |
 | meaning.stet | Says what a stream means, for the proofs |
+| shortest.stet | Says what the shortest stream for some matches is, and proves the facts that costs.stet rests on |
+| proofs/ | Has the other modules' lemmas |
+
+`stet doc FILE --code` prints a file without its proofs.
 
 The margin is small, since no tail of the shortest stream is larger than it would be as literals: at most 3 bytes for each 64 KiB of program, rounded up. A program that ends in noise needs some, and one that compresses well to its end needs none.
 
 ## How sure it is
 
 **Proved**
+
+The proofs are about the source code, with its vector loops. They assume that the real machine has enough memory, that Stet's compiler and libraries are right, and that work on several cores gives the result of doing it in order.
+
+- Every program of up to 2 GiB packs, and a larger one is refused. Packing never crashes or loops forever.
+- An image loads as exactly the program that was packed.
 - Unpacking in place never writes on a byte that's still to be read, and gives the same bytes as unpacking into separate memory would.
 - The margin that `pack` records is the smallest for its stream: a valid stream unpacks with that margin, and is refused with any less.
-- No image makes the loader crash, loop forever or reach outside the simulated memory, short of the real machine running out of memory.
+- The margin is at most 3 bytes for each 64 KiB of program, rounded up. So is the amount by which a stream can be larger than its program.
+- Every match that's found is real, and no encoding of those matches is shorter than the stream. An encoding may use literals anywhere, any part of a position's near match in the two-byte repeat, and any part of its longest match in the other repeats. How good the matches are is only tested: a finder that found none would pass this proof.
+- No image makes the loader crash, loop forever or reach outside the simulated memory.
 - An image loads exactly when its magic bytes, sizes and two checksums are right, its stream is valid, and its margin is enough and no larger than the stream.
 - A good image is refused if it's cut short anywhere, or has any one byte changed. Wider damage is left to CRC-32, which misses about one case in four billion, and is no defense against forgery.
+- The command never panics, and only saves an image or a program that `pack` or `load` has finished. Which files it reads and saves is only tested.
 
 **Checked on every call**
-- An image loads as exactly the program that was packed. `pack` compares what each command would write with the program, and panics without saving the image if they differ. It's proved that an image which passes will load.
+- While `pack` traces the margin, it compares what each command would write with the program, and would panic without saving the image if they differed. It's proved that the trace accepts every valid stream of the program, and that the packer writes one, so this only guards against a fault in the compiler or the machine.
 
 **Only tested**
-- That this check always passes, and that the packer doesn't crash: on generated programs, and against a plain machine that moves one byte at a time.
-- That the packer finds the same matches and writes the same bytes as the plain versions in src/plain_matches.tests and src/plain_encoding.tests.
-- That those matches are real, and no encoding of them is shorter, against slow versions that try everything.
-- The bound on the margin, the command line, and that an output file is saved whole or not at all.
-- Speed. test/large.py times ten kinds of 2 MiB program, and checks their images with a second loader. Run it by `stet test --thorough --scripts`, since without `--thorough` it gets a development build, which is too slow to pass.
+- That the packer finds the same matches and writes the same bytes as the plain versions in src/plain_matches.tests and src/plain_encoding.tests, for any size of block. That's what shows that the search misses nothing it should find, and how ties are broken.
+- That the stream is no longer than if any form of repeat could use either match. A version that tries everything is compared with the real encoder, on programs of up to about 5,000 bytes.
+- That the format which the proofs use is the documented one, against examples worked by hand and a plain machine that moves one byte at a time.
+- That the image is the same on any processor and any number of cores. test/machines.py tries one to four cores, this processor's vectors, a build without AVX-512 and one without vectors. It can't try more cores than the machine has, another architecture, or the optimized code for a processor without AVX2.
+- The command line, and that an output file is saved whole or not at all.
+- Speed. test/large.py times eleven kinds of 2 MiB program, and checks their images with a second loader. Run it by `stet test --thorough --scripts`, since without `--thorough` it gets a development build, which is too slow to pass.

@@ -261,6 +261,7 @@ inline fn search_lanes(
       and longest.carried == old longest.carried
     decreases lanes - done
 
+    // The near match never ends after the longest, but the proofs don't show that.
     resume = max(max(near.end, longest.end) - long_enough + 1, min(near.chance, longest.chance))
     pending &= rows.from(resume - start) & (near_lanes | rows.from(longest.chance - start))
     if pending == 0 { break }
