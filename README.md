@@ -77,7 +77,7 @@ The proofs are about the source code, with its vector loops. They assume that th
 - While `pack` traces the margin, it compares what each command would write with the program, and would panic without saving the image if they differed. It's proved that the trace accepts every valid stream of the program, and that the packer writes one, so this only guards against a fault in the compiler or the machine.
 
 **Only tested**
-- That the packer finds the same matches and writes the same bytes as the plain versions in src/plain_matches.tests and src/plain_encoding.tests, for any size of block. That's what shows that the search misses nothing it should find, and how ties are broken.
+- That the packer finds the same matches and writes the same bytes as the plain versions in src/plain_matches.tests and src/plain_encoding.tests, with many sizes of block. That's what shows that the search misses nothing it should find, and how ties are broken.
 - That the stream is no longer than if any form of repeat could use either match. A version that tries everything is compared with the real encoder, on programs of up to about 5,000 bytes.
 - That the format which the proofs use is the documented one, against examples worked by hand and a plain machine that moves one byte at a time.
 - That the image is the same on any processor and any number of cores. test/machines.py tries one to four cores, this processor's vectors, a build without AVX-512 and one without vectors. It can't try more cores than the machine has, another architecture, or the optimized code for a processor without AVX2.
