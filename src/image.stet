@@ -49,6 +49,14 @@ pub fn assemble(header: Header, take stream: List<u8>) -> List<u8> {
   image
 }
 
+// How long a file says that it is. Without a header, it promises nothing after one.
+pub fn stated_size(file: [u8]) -> Size {
+  claim if is_intact(file) { result == file.size }
+
+  has_header = file.size >= header_size and file.starts_with(magic)
+  header_size + if has_header { Int(file.load_le32(8)) } else { 0 }
+}
+
 // Returns the header of an image that's whole and matches its checksum.
 pub fn read_header(image: [u8]) -> Header fails Refusal {
   if not magic.bytes.starts_with(image.first_items(magic.size)) { fail :not_an_image }

@@ -58,6 +58,10 @@ fn run(command: Command) {
 
   claim never uses files except [files.read, save]
 
+  // However long the input is, no more of it is held than it takes to see that it's too long.
+  claim before packer.pack(program) { program.size <= (1 << 31) + 1 }
+  claim before image.load(packed) { packed.size <= image.stated_size(packed) + 1 }
+
   match command {
     :pack(input, output) => {
       packed = packer.pack(read_input(input, output))

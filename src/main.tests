@@ -2,6 +2,7 @@
 import server/scenarios {
   CommandResult, check_all_or_nothing, read_file, read_file_bytes, run_command, write_file,
 }
+import system { FakeEnv, FakeStdin }
 
 const program = "abababababab, abababababab!"
 
@@ -81,4 +82,24 @@ test "mistakes on the command line" with scenarios {
 
 test "whatever fails, the output is the old file or the new one" with scenarios {
   with_tool(() => check_all_or_nothing(each("pack boot out", "load good.img out")))
+}
+
+// A Reader takes up to this much at a time, so it may get that far ahead.
+const read_ahead = 65_536
+
+test "whatever an input starts with, it's only read as far as its header says" (
+  kept: u8,
+  changed: u8,
+  flipped_bits: u8,
+) {
+  var input = copy packed_program.first_items(kept)
+  input.grow_by(4 * read_ahead, 0)
+  input[changed % image.header_size] ^= flipped_bits
+  stream_size = if input.starts_with("IPB1") { Int(input.load_le32(8)) } else { 0 }
+
+  arguments: List<Text> = if each(true, false) { ["info", "-"] } else { ["load", "-", "-"] }
+  with Env = FakeEnv { arguments, trusts_arguments: true }, Stdin = FakeStdin.new(input) {
+    expect main() == 1
+    expect input.size - Stdin.input.size <= image.header_size + stream_size + read_ahead
+  }
 }
