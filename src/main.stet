@@ -4,6 +4,7 @@ must not panic
 
 import cli
 import io
+import ./commands { max_program_size }
 import ./image { Header }
 import ./in_place
 import ./packer
@@ -22,20 +23,40 @@ type OverwritesInput {}
 // Room that's never written takes no memory, and lets an image grow into its program where it is.
 const reserved_size = 3 << 20
 
-fn read_all(file: cli.FileOrDash) -> List<u8> {
+// Reads one byte more than a program may have, so that a larger one is refused and not cut down.
+fn read_program(file: cli.FileOrDash) -> List<u8> {
   var reader = io.reader_or_stdin(file.path()), bytes = List<u8>()
   bytes.reserve_exact(reserved_size)
-  while reader.next() is some(piece) { bytes.extend(piece) }
+  read_up_to(max_program_size + 1, edit reader, edit bytes)
   bytes
 }
 
-// Returns the input's bytes, unless saving the output would destroy them.
-fn read_input(input: cli.FileOrDash, output: cli.FileOrDash) -> List<u8> {
+// Reads one byte more than the header calls for, so that anything after the image is noticed.
+fn read_image(file: cli.FileOrDash) -> List<u8> {
+  var reader = io.reader_or_stdin(file.path()), bytes = List<u8>()
+  bytes.reserve_exact(reserved_size)
+  read_up_to(image.header_size, edit reader, edit bytes)
+  read_up_to(image.stated_size(bytes) + 1, edit reader, edit bytes)
+  bytes
+}
+
+// Adds to `bytes` until it has this size, or the input ends.
+fn read_up_to(size: Size, edit reader: io.Reader, edit bytes: List<u8>) {
+  require bytes.size <= size
+  claim bytes.size <= size and (old bytes).is_prefix_of(bytes)
+  claim if succeeds { bytes.size == size or last io.Reader.fill(_, 1) returned 0 }
+
+  while bytes.size < size and reader.fill(1) > 0 {
+    count = min(reader.buffered().size, size - bytes.size)
+    bytes.extend(reader.buffered()[..count])
+    reader.skip(count)
+  }
+}
+
+fn refuse_to_overwrite(input: cli.FileOrDash, output: cli.FileOrDash) {
   if input.path() is some(from) and output.path() is some(to) and io.is_same_file(from, to) {
     fail OverwritesInput {}
   }
-
-  read_all(input)
 }
 
 fn save(file: cli.FileOrDash, bytes: [u8]) { io.save_or_print(file.path(), add => add(bytes)) }
@@ -62,17 +83,24 @@ fn run(command: Command) {
   claim before packer.pack(program) { program.size <= (1 << 31) + 1 }
   claim before image.load(packed) { packed.size <= image.stated_size(packed) + 1 }
 
+  // But part of an input is never taken for the whole.
+  claim if succeeds { last io.Reader.fill(_, 1) returned 0 }
+
   match command {
     :pack(input, output) => {
-      packed = packer.pack(read_input(input, output))
+      refuse_to_overwrite(input, output)
+      packed = packer.pack(read_program(input))
       save(output, packed)
 
       // The image may be going to standard output.
       io.print_error(summary(image.read_header(packed)))
     }
-    :load(input, output) => save(output, image.load(read_input(input, output)))
+    :load(input, output) => {
+      refuse_to_overwrite(input, output)
+      save(output, image.load(read_image(input)))
+    }
     :info(input) => {
-      packed = read_all(input)
+      packed = read_image(input)
       header = image.read_header(packed)
       _ = image.load(packed)
       io.write_stdout("{summary(header)}\n")

@@ -1,7 +1,8 @@
 #!/usr/bin/env python3
 """Checks that the built tool, $PROGRAM, refuses an input that's too long without reading it all.
 
-Each input goes through a pipe, which shows how much of it the tool took.
+Each input goes through a pipe, which shows how much of it the tool took. The largest program is
+packed too, which needs 6 GB of memory, and the optimized build of `stet test --thorough --scripts`.
 """
 import os
 import subprocess
@@ -43,3 +44,9 @@ for arguments in [["info", "-"], ["load", "-", "out"]]:
 
 expect_early_refusal(["pack", "-", "out"], b"", MAX_PROGRAM_SIZE + 4 * MIB,
                      "an image can't hold a program of more than 2 GiB")
+
+# At the limit itself, all of a program is packed, and one more byte is noticed.
+assert run(["pack", "-", "out"], b"", MAX_PROGRAM_SIZE + 1)[0] == 1
+code, summary, _ = run(["pack", "-", "largest.img"], b"", MAX_PROGRAM_SIZE)
+assert code == 0 and summary.startswith(f"program {MAX_PROGRAM_SIZE}\n"), summary
+assert subprocess.check_output([os.environ["PROGRAM"], "info", "largest.img"], text=True) == summary
