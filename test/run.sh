@@ -34,3 +34,8 @@ test ! -e never
 
 expect_exit 2 "$PROGRAM" info missing
 expect_text err 'no such file or folder'
+
+cp boot only_copy
+expect_exit 2 "$PROGRAM" pack - only_copy < only_copy
+expect_text err 'would overwrite the input'
+cmp boot only_copy
