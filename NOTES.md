@@ -16,5 +16,5 @@
 - The stream is chosen for its size alone. The margin is the smallest for that stream, and another stream of the same size might need less.
 - A program always packs to the same image, on any processor and any number of cores.
 - An empty program is allowed. Its image is just the header.
-- `pack` and `load` replace an existing output file, but refuse one that's also the named input, with exit code 2.
+- `pack` and `load` replace an existing output file. But every command refuses an output that's also its input, with exit code 2, even through a link or a redirected standard stream. It can't see the file behind a pipe, or undo a shell's `>`, which empties the file first.
 - A refused image leaves the output file as it was.

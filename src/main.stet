@@ -53,10 +53,14 @@ fn read_up_to(size: Size, edit reader: io.Reader, edit bytes: List<u8>) {
   }
 }
 
-fn refuse_to_overwrite(input: cli.FileOrDash, output: cli.FileOrDash) {
-  if input.path() is some(from) and output.path() is some(to) and io.is_same_file(from, to) {
-    fail OverwritesInput {}
-  }
+// No path means a standard stream, which the shell may have redirected to any file.
+fn refuse_to_overwrite(input: Path?, output: Path?) {
+  from = io.stat(input else "/dev/stdin") else return
+  to = io.stat(output else "/dev/stdout") else return
+
+  // Both standard streams are often one terminal or socket, and writing there destroys nothing.
+  is_two_way = (input is none or output is none) and from.kind is :char_device | :socket
+  if from.is_same_file(to) and not is_two_way { fail OverwritesInput {} }
 }
 
 fn save(file: cli.FileOrDash, bytes: [u8]) { io.save_or_print(file.path(), add => add(bytes)) }
@@ -88,7 +92,7 @@ fn run(command: Command) {
 
   match command {
     :pack(input, output) => {
-      refuse_to_overwrite(input, output)
+      refuse_to_overwrite(input.path(), output.path())
       packed = packer.pack(read_program(input))
       save(output, packed)
 
@@ -96,10 +100,11 @@ fn run(command: Command) {
       io.print_error(summary(image.read_header(packed)))
     }
     :load(input, output) => {
-      refuse_to_overwrite(input, output)
+      refuse_to_overwrite(input.path(), output.path())
       save(output, image.load(read_image(input)))
     }
     :info(input) => {
+      refuse_to_overwrite(input.path(), none)
       packed = read_image(input)
       header = image.read_header(packed)
       _ = image.load(packed)

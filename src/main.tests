@@ -2,7 +2,7 @@
 import server/scenarios {
   CommandResult, check_all_or_nothing, read_file, read_file_bytes, run_command, write_file,
 }
-import system { FakeEnv, FakeStdin }
+import system { FakeDisk, FakeEnv, FakeStdin }
 
 const program = "abababababab, abababababab!"
 
@@ -98,7 +98,9 @@ test "whatever an input starts with, it's only read as far as its header says" (
   stream_size = if input.starts_with("IPB1") { Int(input.load_le32(8)) } else { 0 }
 
   arguments: List<Text> = if each(true, false) { ["info", "-"] } else { ["load", "-", "-"] }
-  with Env = FakeEnv { arguments, trusts_arguments: true }, Stdin = FakeStdin.new(input) {
+  with Env = FakeEnv { arguments, trusts_arguments: true },
+      Stdin = FakeStdin.new(input),
+      Fs, Disk, FileInfo, FileControl = FakeDisk.new() {
     expect main() == 1
     expect input.size - Stdin.input.size <= image.header_size + stream_size + read_ahead
   }
