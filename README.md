@@ -27,7 +27,7 @@ A file can be `-` for standard input or output. The exit code is 1 if an image o
 
 On four cores with AVX-512, a 2 MiB program took 7 to 35 ms to pack and 5 to 7 ms to load, including saving the file. The slowest that was found, runs of zeros between copies of one byte, took 160 ms. Packing takes half as long again with only AVX2, and three times as long on one core. `STET_CORES` limits how many it uses.
 
-Packing 2 MiB needed 14 to 28 MB of memory, and loading it 4.5 MB. A large program needs about 5 bytes for each of its own, so 256 MiB took 3 s and 1.3 GB. The format stops at 2 GiB.
+Packing 2 MiB needed 14 to 28 MB of memory, and loading it 4.5 MB. A large program needs 3 to 9 bytes for each of its own. At 256 MiB, noise took 3 s and 1.3 GB, a random mix of 16 byte values took 4 s and 2.2 GB, and the slowest kind took 29 s. `pack` stops at 2 GiB.
 
 bench/make_load.py makes twelve such programs, and bench/time_load.py compares builds on them.
 
@@ -68,10 +68,11 @@ The proofs are about the source code, with its vector loops. They assume that th
 - The margin that `pack` records is the smallest for its stream: a valid stream unpacks with that margin, and is refused with any less.
 - The margin is at most 3 bytes for each 64 KiB of program, rounded up. So is the amount by which a stream can be larger than its program.
 - Every match that's found is real, and no encoding of those matches is shorter than the stream. An encoding may use literals anywhere, any part of a position's near match in the two-byte repeat, and any part of its longest match in the other repeats. How good the matches are is only tested: a finder that found none would pass this proof.
-- No image makes the loader crash, loop forever or reach outside the simulated memory.
+- No image makes the loader crash, loop forever or reach outside the simulated memory. But a forged one of 330 KB can ask for 4 GiB of that memory, and a larger one for up to 8 GiB.
 - An image loads exactly when its magic bytes, sizes and two checksums are right, its stream is valid, and its margin is enough and no larger than the stream.
 - A good image is refused if it's cut short anywhere, or has any one byte changed. Wider damage is left to CRC-32, which misses about one case in four billion, and is no defense against forgery.
-- The command never panics, and only saves an image or a program that `pack` or `load` has finished. Which files it reads and saves is only tested.
+- The command never panics, and only saves an image or a program that `pack` or `load` has finished.
+- The command only succeeds once it has read its input to the end. Yet the packer is never given more than one byte past 2 GiB, nor the loader more than one byte past the size in the header.
 
 **Checked on every call**
 - While `pack` traces the margin, it compares what each command would write with the program, and would panic without saving the image if they differed. It's proved that the trace accepts every valid stream of the program, and that the packer writes one, so this only guards against a fault in the compiler or the machine.
@@ -81,5 +82,7 @@ The proofs are about the source code, with its vector loops. They assume that th
 - That the stream is no longer than if any form of repeat could use either match. A version that tries everything is compared with the real encoder, on programs of up to about 5,000 bytes.
 - That the format which the proofs use is the documented one, against examples worked by hand and a plain machine that moves one byte at a time.
 - That the image is the same on any processor and any number of cores. test/machines.py tries one to four cores, this processor's vectors, a build without AVX-512 and one without vectors. It can't try more cores than the machine has, another architecture, or the optimized code for a processor without AVX2.
-- The command line, and that an output file is saved whole or not at all.
+- The command line, the sizes that it prints, and that it reads the right file unchanged and writes the right one.
+- That an output file is saved whole or not at all, and that no command overwrites its input.
+- That reading stops as soon as an input is too long. test/oversized.py also packs a program of exactly 2 GiB, which needs 6 GB of memory.
 - Speed. test/large.py times eleven kinds of 2 MiB program, and checks their images with a second loader. Run it by `stet test --thorough --scripts`, since without `--thorough` it gets a development build, which is too slow to pass.
