@@ -1,10 +1,8 @@
 # Notes
 
 ## Open questions
-- SPEC.md doesn't say whether the image's header has to fit in the simulated memory. Here it doesn't: the loader reads the header first, to learn how much memory to use, and only the packed bytes go in. The margin counts neither the header nor the loader's own code.
-- SPEC.md gives no size for the machine's memory, so `load` and `info` use what the header asks for. A forged image of 330 KB takes 4 GiB, and loads if it's valid, though `pack` stops at 2 GiB. Should the loader have a limit?
-- An image with bytes after its stream is refused, so one that's read back from a floppy in whole sectors won't load. Should padding be ignored? Then bytes that were added by accident would go unnoticed.
-- The stream is chosen for its size alone, and the margin is the smallest for that stream. Another of the same size may need less: `bbcaabbbbbc` gets a margin of 1, where 0 is possible. Should ties go to the smaller margin? That would change some images.
+- An image that's cut short and then filled to the end of its sector has the right length, so it's just an image whose last bytes may have changed. One changed byte is always refused. More are left to the checksums, which forged filler could match. Is that enough for rule 9? Ruling it out would change the format.
+- A forged image may record too small a margin. With `--memory` it's placed by that margin, and is refused only if a write would really land on unread input there. So it may boot on a roomy machine, and not in its own `needs`. Should every machine refuse it?
 
 ## Rules that must always hold
 1. Every program of up to 2 GiB packs, and loading its image gives back exactly that program, even one that won't compress.
@@ -13,6 +11,11 @@
 4. A truncated or damaged image is refused, and no image makes the loader crash, hang or touch anything outside the simulated memory.
 5. No encoding of the matches that were found is shorter than the one that's chosen.
 6. A megabyte or two packs in seconds, however repetitive it is.
+7. Booting on a machine (`--memory`) never writes on a kept address, outside the memory, or on a packed byte that's still to be read. It leaves exactly the program at `--at`, over the file at `read`, and zeros everywhere else.
+8. A good image is refused only if the machine has no place for it, and is read to the highest place. It fits in `needs` bytes, and in no fewer.
+9. An image that's cut short, or has any one of its own bytes changed, is refused on every machine, with or without filler.
+10. A machine's options never change the image that `pack` writes.
+11. An image that doesn't fit is refused before it's unpacked, without taking the memory that its header asks for.
 
 ## Other rules
 - A program always packs to the same image, on any processor and any number of cores.
@@ -20,3 +23,8 @@
 - `pack` and `load` replace an existing output file. But every command refuses an output that's also its input, with exit code 2, even through a link or a redirected standard stream. It can't see the file behind a pipe, or undo a shell's `>`, which empties the file first.
 - A refused image leaves the output file as it was.
 - A run that's stopped while it saves may leave a hidden `.saving~` file beside the output. The next save there removes it.
+- The stream is chosen for its size alone, even if another of the same size would need a smaller margin.
+- A wrong length, a wrong image checksum and impossible sizes are all reported before a lack of room. Filler that stops partway through a sector is reported as an image that's too long.
+- On a machine, a forged stream may use only the program's own addresses, and its refusal calls those "memory".
+- A number has no sign, spaces or `_`. Its `0x` is in lower case, and its digits may be in either. If an option other than `--keep` is repeated, the last one counts.
+- An empty program covers no address, so `--at` may be a kept one, but may not be above `--memory`.
