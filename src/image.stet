@@ -22,6 +22,7 @@ pub const header_size = 24
 pub data Header { stream_size: u32, program_size: u32, margin: u32, program_checksum: u32 }
 
 pub fn Header.memory_size(self) -> Size { Int(@program_size) + @margin }
+pub fn Header.image_size(self) -> Size { header_size + Int(@stream_size) }
 
 pub table Refusal  | message: LogLine {
   not_an_image     | "it isn't a boot image"
