@@ -1,7 +1,7 @@
-// Unpacks a stream over itself. The stream lies at the top of memory, and the program is written
-// from address 0, so the writes chase the reads upward.
+// Unpacks a stream over itself. The program starts below the stream, so the writes chase the reads
+// upward. Or else the whole stream lies below the program, where no write can reach it.
 //
-//   0            written        unread            memory.size
+//   at           written        unread           end
 //   | program so far |   free   | rest of stream |
 
 must not panic
@@ -15,8 +15,11 @@ pub table Fault | message: LogLine {
   overrun       | "a write would land on unread input or beyond the end of memory"
 }
 
-// Unpacks the stream that fills the memory from `start` on, and returns the program's size. It
-// fails instead of carrying out a command that isn't safe.
+// The program may be written at `at..limit`, and its stream lies at `start..end`.
+pub data Layout { at: Size, limit: Size, start: Size, end: Size }
+  where at <= limit, start <= end, at <= start or end <= at
+
+// Unpacks the stream that fills the memory from `start` on, to address 0.
 pub fn unpack(edit memory: [u8], start: Size) -> Size fails Fault {
   require start <= memory.size
   spec stream = (old memory)[start..]
@@ -25,26 +28,58 @@ pub fn unpack(edit memory: [u8], start: Size) -> Size fails Fault {
   claim if succeeds { memory[..result] == unpacked([], stream) }
   claim terminates
 
-  var written: Size = 0, unread: Size = start
-  while unread < memory.size {
+  size = memory.size
+  unpack_at(edit memory, Layout { at: 0, limit: size, start, end: size })
+}
+
+// Whether the stream's writes would stay within the limit, and behind the reads.
+pub spec fn Layout.has_room(self, stream: [u8]) -> Bool {
+  @at + unpacked_size(stream) <= @limit and (@end <= @at or @at + gap_needed(stream) <= @start)
+}
+
+// Returns the program's size. It fails instead of carrying out a command that isn't safe.
+pub fn unpack_at(edit memory: [u8], layout: Layout) -> Size fails Fault {
+  require layout.limit <= memory.size, layout.end <= memory.size
+  spec stream = (old memory)[layout.start..layout.end]
+  claim succeeds == (is_valid(stream, 0) and layout.has_room(stream))
+  claim if succeeds {
+    result == unpacked_size(stream) and layout.at + result <= layout.limit
+  }
+
+  claim if succeeds {
+    memory[layout.at..layout.at + result] == unpacked([], stream)
+  }
+
+  // Even a stream that's refused changes nothing outside the program's addresses.
+  claim memory[..layout.at] == (old memory)[..layout.at]
+  claim memory[layout.limit..] == (old memory)[layout.limit..]
+  claim terminates
+
+  Layout { at, limit, start, end } = layout
+  var written: Size = at, unread: Size = start
+  while unread < end {
     // No write has landed on a byte that's still to be read.
-    invariant written <= unread <= memory.size and memory[unread..] == (old memory)[unread..]
+    invariant unread <= end and memory[unread..end] == (old memory)[unread..end]
+    invariant at <= written <= limit and (end <= at or written <= unread)
+    invariant memory[..at] == (old memory)[..at] and memory[limit..] == (old memory)[limit..]
 
-    invariant is_valid(stream, 0) == is_valid((old memory)[unread..], written)
-    invariant (gap_needed(stream) <= start)
-      == (gap_needed((old memory)[unread..]) <= unread - written)
-    invariant unpacked_size(stream) == written + unpacked_size((old memory)[unread..])
-    invariant unpacked([], stream) == unpacked(memory[..written], (old memory)[unread..])
+    invariant is_valid(stream, 0) == is_valid((old memory)[unread..end], written - at)
+    invariant end <= at
+      or (at + gap_needed(stream) <= start)
+        == (gap_needed((old memory)[unread..end]) <= unread - written)
+    invariant at + unpacked_size(stream) == written + unpacked_size((old memory)[unread..end])
+    invariant unpacked([], stream) == unpacked(memory[at..written], (old memory)[unread..end])
 
-    // What a chunk writes beyond its command lands in free memory.
-    if unread - written >= chunk_size and memory.size - unread > chunk_size {
-      short = commands.peek(memory[unread..])
+    // What a chunk writes beyond its command lands in free memory, within the limit.
+    free_end = if end <= at { limit } else { min(unread, limit) }
+    if free_end - written >= chunk_size and end - unread > chunk_size {
+      short = commands.peek(memory[unread..end])
       from = if short.distance == 0 { unread + 1 } else { written - short.distance }
       is_apart = (short.distance == 0) | (short.distance >= short.length)
-      if short.length <= chunk_size and from >= 0 and is_apart {
+      if short.length <= chunk_size and short.distance <= written - at and is_apart {
         memory.copy16(from, written)
         if short.distance > 0 {
-          proof meaning.is_repeat(memory, written, short.distance, short.length)
+          proof meaning.is_repeat(memory[at..], written - at, short.distance, short.length)
         }
 
         unread += short.size
@@ -53,21 +88,22 @@ pub fn unpack(edit memory: [u8], start: Size) -> Size fails Fault {
       }
     }
 
-    command = commands.first(memory[unread..]) else fail :cut_command
+    command = commands.first(memory[unread..end]) else fail :cut_command
     unread += command.packed_size()
-    if written + command.length > unread { fail :overrun }
+    if written + command.length > limit { fail :overrun }
+    if end > at and written + command.length > unread { fail :overrun }
 
     if command.form.is_literals() {
       memory.copy_items(unread - command.length, written, command.length)
     } else {
-      if command.distance > written { fail :before_memory }
-      repeat(edit memory, written, command.distance, command.length)
+      if command.distance > written - at { fail :before_memory }
+      repeat(edit memory[at..], written - at, command.distance, command.length)
     }
 
     written += command.length
   }
 
-  written
+  written - at
 }
 
 // Copies whole periods, twice as many each time, so that no copy runs on into what it's writing.

@@ -3,10 +3,19 @@
 
 pub type Crash = stream_too_large | out_of_input | bad_address | clobbered_input
 
-type Machine { memory: List<u8>, is_unread: List<Bool>, reading: Int, writing: Int = 0 }
+// The program may be written at `at..limit`.
+type Machine {
+  memory: List<u8>,
+  is_unread: List<Bool>,
+  at: Int,
+  limit: Int,
+  reading: Int,
+  writing: Int,
+}
 
 fn Machine.next(edit self) -> Int {
-  byte = @memory.get(@reading) else fail Crash.out_of_input
+  if @is_unread.get(@reading) != true { fail Crash.out_of_input }
+  byte = @memory[@reading]
   @is_unread[@reading] = false
   @reading += 1
   Int(byte)
@@ -18,7 +27,7 @@ fn Machine.next_pair(edit self) -> Int {
 }
 
 fn Machine.put(edit self, byte: Int) {
-  if @writing >= @memory.size { fail Crash.bad_address }
+  if @writing >= @limit { fail Crash.bad_address }
   if @is_unread[@writing] { fail Crash.clobbered_input }
   @memory[@writing] = u8(byte)
   @writing += 1
@@ -33,8 +42,8 @@ fn Machine.copy_literals(edit self, count: Int) {
 
 fn Machine.repeat(edit self, distance: Int, count: Int) {
   for _ in 0..count {
-    byte = @memory.get(@writing - distance) else fail Crash.bad_address
-    @put(byte)
+    if @writing - distance < @at { fail Crash.bad_address }
+    @put(@memory[@writing - distance])
   }
 }
 
@@ -42,13 +51,22 @@ fn Machine.repeat(edit self, distance: Int, count: Int) {
 pub fn run(stream: [u8], memory_size: Int) -> List<u8> {
   start = memory_size - stream.size
   if start < 0 { fail Crash.stream_too_large }
+  run_at(stream, start, 0, memory_size)
+}
+
+// The same, with the stream at `start`, and room for the program at `at..limit`.
+pub fn run_at(stream: [u8], start: Int, at: Int, limit: Int) -> List<u8> {
+  end = start + stream.size
   var machine = Machine {
-    memory: concat([List.filled(start, u8(0xee)), stream]),
-    is_unread: List.filled_by(memory_size, at => at >= start),
+    memory: List.filled_by(max(end, limit), address => stream.get(address - start) else 0xee),
+    is_unread: List.filled_by(max(end, limit), address => start <= address < end),
+    at,
+    limit,
     reading: start,
+    writing: at,
   }
 
-  while machine.reading < memory_size {
+  while machine.reading < end {
     tag = machine.next()
     match tag {
       0..=62 => machine.copy_literals(tag + 1)
@@ -68,5 +86,5 @@ pub fn run(stream: [u8], memory_size: Int) -> List<u8> {
     }
   }
 
-  copy machine.memory[..machine.writing]
+  copy machine.memory[at..machine.writing]
 }
