@@ -19,6 +19,8 @@ const magic = "IPB1"
 const checked_from = 8
 pub const header_size = 24
 
+pub type SectorSize = Int where 1 <= it <= 1 << 32
+
 pub data Header { stream_size: u32, program_size: u32, margin: u32, program_checksum: u32 }
 
 pub fn Header.memory_size(self) -> Size { Int(@program_size) + @margin }
@@ -50,16 +52,18 @@ pub fn assemble(header: Header, take stream: List<u8>) -> List<u8> {
   image
 }
 
-// How long a file says that it is. Without a header, it promises nothing after one.
-pub fn stated_size(file: [u8]) -> Size {
-  claim if is_intact(file) { result == file.size }
+// How long a file says that it is, with any filler. Without a header, it promises nothing after
+// one.
+pub fn stated_size(file: [u8], sector: SectorSize = 1) -> Size {
+  claim if holds_image(file, sector) { result == own_bytes(file).size.round_up(sector) }
 
   has_header = file.size >= header_size and file.starts_with(magic)
-  header_size + if has_header { Int(file.load_le32(8)) } else { 0 }
+  if has_header { (header_size + Int(file.load_le32(8))).round_up(sector) } else { header_size }
 }
 
-// Returns the header of an image that's whole and matches its checksum.
-pub fn read_header(image: [u8]) -> Header fails Refusal {
+// Returns the header of an image that's whole and matches its checksum. Filler may follow it, to
+// exactly the end of its last sector.
+pub fn read_header(image: [u8], sector: SectorSize = 1) -> Header fails Refusal {
   if not magic.bytes.starts_with(image.first_items(magic.size)) { fail :not_an_image }
   if image.size < header_size { fail :truncated }
   header = Header {
@@ -69,9 +73,10 @@ pub fn read_header(image: [u8]) -> Header fails Refusal {
     program_checksum: image.load_le32(20),
   }
 
-  if image.size - header_size < header.stream_size { fail :truncated }
-  if image.size - header_size > header.stream_size { fail :trailing_bytes }
-  if image.load_le32(4) != crc.crc32(0, image[checked_from..]) { fail :bad_checksum }
+  size = header.image_size()
+  if image.size < size { fail :truncated }
+  if image.size != size and image.size != size.round_up(sector) { fail :trailing_bytes }
+  if image.load_le32(4) != crc.crc32(0, image[checked_from..size]) { fail :bad_checksum }
   if not header.is_possible() { fail :impossible_sizes }
   header
 }
@@ -113,6 +118,17 @@ pub spec fn is_intact(image: [u8]) -> Bool {
     and image[..4] == "IPB1".bytes
     and image.size == 24 + image.load_le32(8)
     and image.load_le32(4) == crc.crc32_of(0, image[8..])
+}
+
+// A file without whatever follows the length that its header gives.
+pub spec fn own_bytes(file: [u8]) -> [u8] {
+  if file.size < 24 { file } else { file[..min(24 + Int(file.load_le32(8)), file.size)] }
+}
+
+// Whether the file is an intact image, alone or with filler to the end of its last sector.
+pub spec fn holds_image(file: [u8], sector: SectorSize) -> Bool {
+  image = own_bytes(file)
+  is_intact(image) and (file.size == image.size or file.size == image.size.round_up(sector))
 }
 
 // Whether an intact image's stream is valid, and suits the size, margin and checksum in its header.

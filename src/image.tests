@@ -20,6 +20,25 @@ test "an image of the wrong length is refused" {
   expect load("hello") fails Refusal.not_an_image
 }
 
+test "filler is accepted to exactly the end of the last sector" {
+  (sector, filled_size) = each((1, 31), (31, 31), (8, 32), (30, 60), (64, 64))
+  file = good_image() + List.filled(100, u8('~'))
+  expect stated_size(file, sector) == filled_size
+  for size in 0..=file.size {
+    if size == 31 or size == filled_size {
+      expect read_header(file[..size], sector) == good_header()
+    } else if size < 31 {
+      expect read_header(file[..size], sector) fails :truncated
+    } else {
+      expect read_header(file[..size], sector) fails :trailing_bytes
+    }
+  }
+}
+
+test "what isn't an image has no filler to wait for" {
+  expect stated_size(List.filled(100, u8(0)), 512) == header_size
+}
+
 test "an image with any one byte changed is refused" {
   for at in 0..good_image().size {
     for flipped_bits in 1..=255 {
