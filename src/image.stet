@@ -52,8 +52,7 @@ pub fn assemble(header: Header, take stream: List<u8>) -> List<u8> {
   image
 }
 
-// How long a file says that it is, with any filler. Without a header, it promises nothing after
-// one.
+// How long a file says that it is, with filler. Without a header, it promises nothing after one.
 pub fn stated_size(file: [u8], sector: SectorSize = 1) -> Size {
   claim if holds_image(file, sector) { result == own_bytes(file).size.round_up(sector) }
 
@@ -88,6 +87,13 @@ fn Header.is_possible(self) -> Bool {
     and @margin <= @stream_size <= @memory_size()
 }
 
+// Refuses any program but the one that the header describes.
+pub fn Header.check(self, program: [u8]) fails Refusal {
+  if program.size != @program_size or crc.crc32(0, program) != @program_checksum {
+    fail :wrong_program
+  }
+}
+
 // Puts the stream at the top of a memory of the size that the header gives, unpacks it there, and
 // returns the program. The image's own bytes become that memory.
 pub fn load(take image: List<u8>) -> List<u8> fails Refusal | in_place.Fault {
@@ -105,10 +111,7 @@ pub fn load(take image: List<u8>) -> List<u8> fails Refusal | in_place.Fault {
 
   size = in_place.unpack(edit memory, start)
   memory.truncate(size)
-  if size != header.program_size or crc.crc32(0, memory) != header.program_checksum {
-    fail Refusal.wrong_program
-  }
-
+  header.check(memory)
   memory
 }
 
@@ -131,14 +134,27 @@ pub spec fn holds_image(file: [u8], sector: SectorSize) -> Bool {
   is_intact(image) and (file.size == image.size or file.size == image.size.round_up(sector))
 }
 
-// Whether an intact image's stream is valid, and suits the size, margin and checksum in its header.
-pub spec fn is_consistent(image: [u8]) -> Bool {
+pub spec fn header_of(file: [u8]) -> Header {
+  Header {
+    stream_size: file.le32(8) else 0,
+    program_size: file.le32(12) else 0,
+    margin: file.le32(16) else 0,
+    program_checksum: file.le32(20) else 0,
+  }
+}
+
+// Whether an intact image's stream is valid, and suits the size and checksum in its header.
+pub spec fn has_its_program(image: [u8]) -> Bool {
   if image.size < 24 { return false }
   stream = image[24..]
   meaning.is_valid(stream, 0)
     and image.load_le32(12) == meaning.unpacked_size(stream)
-    and meaning.margin(stream) <= image.load_le32(16) <= stream.size
     and image.load_le32(20) == crc.crc32_of(0, meaning.unpacked([], stream))
+}
+
+// Whether it suits the margin too.
+pub spec fn is_consistent(image: [u8]) -> Bool {
+  has_its_program(image) and meaning.margin(image[24..]) <= image.load_le32(16) <= image.size - 24
 }
 
 // `load` only accepts an intact image, so these two say that it refuses such a copy of one.
