@@ -26,5 +26,6 @@
 - The stream is chosen for its size alone, even if another of the same size would need a smaller margin.
 - A wrong length, a wrong image checksum and impossible sizes are all reported before a lack of room. Filler that stops partway through a sector is reported as an image that's too long.
 - On a machine, a forged stream may use only the program's own addresses, and its refusal calls those "memory".
-- A number has no sign, spaces or `_`. Its `0x` is in lower case, and its digits may be in either. If an option other than `--keep` is repeated, the last one counts.
+- A number has no sign, spaces or `_`. Its `0x` is in lower case, and its digits may be in either.
+- Only `--keep` may be repeated. Any other option that's given twice is exit code 2, and so is `--dump` on `pack` or `info`.
 - An empty program covers no address, so `--at` may be a kept one, but may not be above `--memory`.

@@ -4,21 +4,32 @@ must not panic
 
 import cli
 import io
+import ./booting { Booted }
 import ./commands { max_program_size }
-import ./image { Header }
+import ./image { Header, SectorSize }
 import ./in_place
+import ./options { Options }
 import ./packer
+import ./placement { Machine, Misfit, Placement }
 
 // Packs a boot program so that it can be unpacked over its own packed bytes.
 // A file can be - for standard input or output.
 type Command =
-  | pack(program: cli.FileOrDash, image: cli.FileOrDash)  // pack a program into an image
-  | load(image: cli.FileOrDash, program: cli.FileOrDash)  // unpack an image in place
-  | info(image: cli.FileOrDash)  // check that an image loads, and print its sizes and margin
+  // pack a program into an image
+  | pack(program: cli.FileOrDash, image: cli.FileOrDash, Options)
+  // unpack an image in place
+  | load(image: cli.FileOrDash, program: cli.FileOrDash, Options, Output)
+  // check that an image loads, and print its sizes and margin
+  | info(image: cli.FileOrDash, Options)
+
+data Output {
+  dump: Bool,  // write the machine's whole memory, and not just the program
+}
 
 Command is cli.Cli
 
 type OverwritesInput {}
+type NoMemoryToDump {}
 
 // Room that's never written takes no memory, and lets an image grow into its program where it is.
 const reserved_size = 3 << 20
@@ -31,12 +42,12 @@ fn read_program(file: cli.FileOrDash) -> List<u8> {
   bytes
 }
 
-// Reads one byte more than the header calls for, so that anything after the image is noticed.
-fn read_image(file: cli.FileOrDash) -> List<u8> {
+// Reads one byte more than the header calls for, so that anything after its sectors is noticed.
+fn read_image(file: cli.FileOrDash, sector: SectorSize = 1) -> List<u8> {
   var reader = io.reader_or_stdin(file.path()), bytes = List<u8>()
   bytes.reserve_exact(reserved_size)
   read_up_to(image.header_size, edit reader, edit bytes)
-  read_up_to(image.stated_size(bytes) + 1, edit reader, edit bytes)
+  read_up_to(image.stated_size(bytes, sector) + 1, edit reader, edit bytes)
   bytes
 }
 
@@ -65,20 +76,33 @@ fn refuse_to_overwrite(input: Path?, output: Path?) {
 
 fn save(file: cli.FileOrDash, bytes: [u8]) { io.save_or_print(file.path(), add => add(bytes)) }
 
-fn summary(header: Header) -> Text {
-  """
+fn boot(file: cli.FileOrDash, machine: Machine) -> Booted {
+  booting.boot(read_image(file, machine.sector), machine)
+}
+
+fn summary(header: Header, placed: Placement?) -> Text {
+  sizes = """
     program {header.program_size}
     packed  {header.stream_size}
     margin  {header.margin}
     memory  {header.memory_size()}
     """
+  found = placed else return sizes
+  """
+    {sizes}
+    read    {found.read_at}
+    sectors {found.sectors}
+    needs   {found.needs}
+    """
 }
 
 fn run(command: Command) {
-  // Only a whole image or a whole program is saved, so a refusal leaves the output as it was.
+  // Only a whole image, program or memory is saved, so a refusal leaves the output as it was.
   claim before save(_, bytes) {
     (last packer.pack returned packed and packed == bytes)
       or (last image.load returned loaded and loaded == bytes)
+      or (last booting.boot returned booted
+        and (booted.program() == bytes or booted.memory == bytes))
   }
 
   claim never uses files except [files.read, save]
@@ -86,40 +110,61 @@ fn run(command: Command) {
   // However long the input is, no more of it is held than it takes to see that it's too long.
   claim before packer.pack(program) { program.size <= (1 << 31) + 1 }
   claim before image.load(packed) { packed.size <= image.stated_size(packed) + 1 }
+  claim before booting.boot(file, machine) {
+    file.size <= image.stated_size(file, machine.sector) + 1
+  }
 
   // But part of an input is never taken for the whole.
   claim if succeeds { last io.Reader.fill(_, 1) returned 0 }
 
   match command {
-    :pack(input, output) => {
+    :pack(input, output, given) => {
       refuse_to_overwrite(input.path(), output.path())
       packed = packer.pack(read_program(input))
+      header = image.read_header(packed)
+      placed = given.machine().map(machine => placement.place(machine, header))
       save(output, packed)
 
       // The image may be going to standard output.
-      io.print_error(summary(image.read_header(packed)))
+      io.print_error(summary(header, placed))
     }
-    :load(input, output) => {
+    :load(input, output, given, Output { dump }) => {
+      if dump and given.memory is none { fail NoMemoryToDump {} }
       refuse_to_overwrite(input.path(), output.path())
-      save(output, image.load(read_image(input)))
+      if given.machine() is some(machine) {
+        booted = boot(input, machine)
+        save(output, if dump { booted.memory[..] } else { booted.program() })
+      } else {
+        save(output, image.load(read_image(input)))
+      }
     }
-    :info(input) => {
+    :info(input, given) => {
       refuse_to_overwrite(input.path(), none)
-      packed = read_image(input)
-      header = image.read_header(packed)
-      _ = image.load(packed)
-      io.write_stdout("{summary(header)}\n")
+      sizes = if given.machine() is some(machine) {
+        booted = boot(input, machine)
+        summary(booted.header, booted.placement)
+      } else {
+        packed = read_image(input)
+        header = image.read_header(packed)
+        _ = image.load(packed)
+        summary(header, none)
+      }
+
+      io.write_stdout("{sizes}\n")
     }
   }
 }
 
 fn main() -> u8 {
-  command = cli.read<Command>("bootpack") catch e { return cli.report(e) }
+  command = cli.read<Command>("bootpack", reject_repeats: true) catch e { return cli.report(e) }
   run(command) catch e {
     return match e {
       packer.Refusal(refusal) => io.report(1, "bootpack: {refusal.message}")
       image.Refusal(refusal) => io.report(1, "bootpack: {refusal.message}")
       in_place.Fault(fault) => io.report(1, "bootpack: {fault.message}")
+      Misfit(:covers_kept) => io.report(1, "bootpack: the program would cover a kept address")
+      Misfit(:needs(size)) => io.report(1, "bootpack: it doesn't fit, and needs {size} bytes")
+      NoMemoryToDump(_) => io.report(2, "bootpack: --dump can only be used with --memory")
       OverwritesInput(_) => io.report(2, "bootpack: the output would overwrite the input")
       io.Error(error) => io.report(2, "bootpack: {error}")
     }

@@ -81,7 +81,11 @@ test "mistakes on the command line" with scenarios {
 }
 
 test "whatever fails, the output is the old file or the new one" with scenarios {
-  with_tool(() => check_all_or_nothing(each("pack boot out", "load good.img out")))
+  with_tool(
+    () => check_all_or_nothing(
+      each("pack boot out", "load good.img out", "load good.img out --memory 99 --dump")
+    )
+  )
 }
 
 // A Reader takes up to this much at a time, so it may get that far ahead.
@@ -104,4 +108,90 @@ test "whatever an input starts with, it's only read as far as its header says" (
     expect main() == 1
     expect input.size - Stdin.input.size <= image.header_size + stream_size + read_ahead
   }
+}
+
+const long_program = "ab".repeat(40) + "END!"
+const long_image: List<u8> = packer.pack(long_program) catch _ { panic("it isn't too large") }
+const long_report = "program 84\npacked  13\nmargin  1\nmemory  85\n"
+
+fn zeros(count: Size) -> Text { "\0".repeat(count) }
+
+test "on a machine, pack and info say where the image goes" with scenarios {
+  machine = "--memory 0x400 --at 0x100 --keep 0x2f8-0x3ff --keep 0-0xff --sector 128 --align 16"
+  sizes = long_report + "read    624\nsectors 1\nneeds   432\n"
+  with_tool(() => {
+    write_file("boot", long_program)
+    expect run_command("pack boot boot.img {machine}") == CommandResult { stderr: sizes }
+    expect read_file_bytes("boot.img") == long_image
+    expect run_command("info boot.img {machine}") == CommandResult { stdout: sizes }
+    expect run_command("load boot.img - {machine}") == CommandResult { stdout: long_program }
+    expect run_command("info boot.img --memory 256 --at 172 --sector 64")
+      == CommandResult { stdout: long_report + "read    135\nsectors 1\nneeds   256\n" }
+  })
+}
+
+test "what doesn't fit prints no sizes, and leaves the output alone" with scenarios {
+  command =
+    each("pack boot out", "pack boot -", "load boot.img out", "load boot.img -", "info boot.img")
+  with_tool(() => {
+    write_file("boot", long_program)
+    write_file("boot.img", long_image)
+    expect run_command("{command} --memory 99 --at 4 --sector 16")
+      == refusal(1, "it doesn't fit, and needs 100 bytes")
+    expect run_command("{command} --memory 1024 --at 16 --keep 99-99")
+      == refusal(1, "the program would cover a kept address")
+    expect read_file("out") == "old"
+  })
+}
+
+test "a dump has what's left of the file, and the program" with scenarios {
+  disk = concat([
+    "IPB1",
+    [2],
+    "pn<",
+    [8, 0, 0, 0, 7, 0, 0, 0, 1, 0, 0, 0, 0x12],
+    ">K\t",
+    [6],
+    "boot 70",
+    "~".repeat(16),
+  ])
+  with_tool(() => {
+    write_file("boot.img", long_image)
+    expect run_command("load boot.img - --memory 101 --at 4 --sector 16 --dump")
+      == CommandResult { stdout: zeros(4) + long_program + "D!" + zeros(11) }
+
+    write_file("disk.img", disk)
+    expect run_command("load disk.img out --memory 72 --at 2 --keep 10-19 --sector 24 --dump")
+      == CommandResult {}
+    expect read_file_bytes("out") == concat([zeros(2), "boot 70", zeros(15), disk])
+  })
+}
+
+test "filler needs --sector, and has to end where the sector does" with scenarios {
+  too_long = refusal(1, "the image is longer than its header says")
+  file = concat([packed_program, zeros(99)])
+  with_tool(() => {
+    expect run_command("load - - --memory 99 --sector 16", input: file[..48]).stdout == program
+    expect run_command("load - - --memory 99", input: file[..48]) == too_long
+    expect run_command("load - -", input: file[..48]) == too_long
+    for size in [38, 47, 49, 64] {
+      expect run_command("load - - --memory 0 --sector 16", input: file[..size]) == too_long
+    }
+  })
+}
+
+test "mistakes in a machine's options" with scenarios {
+  line = each(
+    "info good.img --at 16",
+    "load good.img out --dump",
+    "info good.img --memory 99 --dump",
+    "pack boot out --memory 99 --dump",
+    "pack boot out --memory 99 --sector 0",
+    "pack boot out --memory x --memory 99",
+  )
+
+  with_tool(() => {
+    outcome = run_command(line)
+    expect outcome.exit_code == 2 and outcome.stdout == "" and read_file("out") == "old"
+  })
 }
