@@ -37,8 +37,9 @@ pub spec fn Layout.has_room(self, stream: [u8]) -> Bool {
   @at + unpacked_size(stream) <= @limit and (@end <= @at or @at + gap_needed(stream) <= @start)
 }
 
-// Returns the program's size. It fails instead of carrying out a command that isn't safe.
-pub fn unpack_at(edit memory: [u8], layout: Layout) -> Size fails Fault {
+// Returns the program's size. It fails instead of carrying out a command that isn't safe. It's
+// inline so that `unpack` doesn't pay for the tests that its layout makes needless.
+pub inline fn unpack_at(edit memory: [u8], layout: Layout) -> Size fails Fault {
   require layout.limit <= memory.size, layout.end <= memory.size
   spec stream = (old memory)[layout.start..layout.end]
   claim succeeds == (is_valid(stream, 0) and layout.has_room(stream))
@@ -56,6 +57,7 @@ pub fn unpack_at(edit memory: [u8], layout: Layout) -> Size fails Fault {
   claim terminates
 
   Layout { at, limit, start, end } = layout
+  is_below = 0 < end <= at  // Put this way, the compiler sees that it's false if `at` is 0.
   var written: Size = at, unread: Size = start
   while unread < end {
     // No write has landed on a byte that's still to be read.
@@ -71,12 +73,12 @@ pub fn unpack_at(edit memory: [u8], layout: Layout) -> Size fails Fault {
     invariant unpacked([], stream) == unpacked(memory[at..written], (old memory)[unread..end])
 
     // What a chunk writes beyond its command lands in free memory, within the limit.
-    free_end = if end <= at { limit } else { min(unread, limit) }
+    free_end = if is_below { limit } else { min(unread, limit) }
     if free_end - written >= chunk_size and end - unread > chunk_size {
       short = commands.peek(memory[unread..end])
       from = if short.distance == 0 { unread + 1 } else { written - short.distance }
       is_apart = (short.distance == 0) | (short.distance >= short.length)
-      if short.length <= chunk_size and short.distance <= written - at and is_apart {
+      if short.length <= chunk_size and from >= at and is_apart {
         memory.copy16(from, written)
         if short.distance > 0 {
           proof meaning.is_repeat(memory[at..], written - at, short.distance, short.length)
@@ -91,7 +93,7 @@ pub fn unpack_at(edit memory: [u8], layout: Layout) -> Size fails Fault {
     command = commands.first(memory[unread..end]) else fail :cut_command
     unread += command.packed_size()
     if written + command.length > limit { fail :overrun }
-    if end > at and written + command.length > unread { fail :overrun }
+    if not is_below and written + command.length > unread { fail :overrun }
 
     if command.form.is_literals() {
       memory.copy_items(unread - command.length, written, command.length)
