@@ -169,3 +169,32 @@ pub proof fn a_changed_byte_is_noticed(image: [u8], at: Int, byte: u8) {
 
   if at >= 8 { crc.crc32_shows_change(0, image[8..], at - 8, byte) }
 }
+
+// `booting.boot` only accepts a file that holds an image with its program, so these two say the
+// same on any machine.
+pub proof fn truncation_is_noticed_in_sectors(image: [u8], size: Int, sector: SectorSize) {
+  require is_intact(image), 0 <= size < image.size
+  claim not holds_image(image[..size], sector)
+}
+
+pub proof fn filler_hides_no_changed_byte(image: [u8], filler: [u8], at: Int, byte: u8) {
+  require is_intact(image), has_its_program(image), 0 <= at < image.size, byte != image[at]
+
+  spec changed = own_bytes(image.with_item_at(at, byte) + filler)
+  claim not (is_intact(changed) and has_its_program(changed))
+
+  if is_intact(changed) and has_its_program(changed) {
+    if 8 <= at < 12 {
+      // A new size moves the stream's end, so the checksum may match. But the program's size can't.
+      prove changed.size != image.size and changed.load_le32(12) == image.load_le32(12)
+      if changed.size < image.size {
+        meaning.less_unpacks_to_less(changed[24..], image[24..], 0)
+      } else {
+        meaning.less_unpacks_to_less(image[24..], changed[24..], 0)
+      }
+    } else {
+      prove changed == image.with_item_at(at, byte)
+      a_changed_byte_is_noticed(image, at, byte)
+    }
+  }
+}

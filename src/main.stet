@@ -44,9 +44,13 @@ fn read_program(file: cli.FileOrDash) -> List<u8> {
 
 // Reads one byte more than the header calls for, so that anything after its sectors is noticed.
 fn read_image(file: cli.FileOrDash, sector: SectorSize = 1) -> List<u8> {
+  claim if succeeds { result.size <= image.stated_size(result, sector) + 1 }
+  claim if succeeds and image.holds_image(result, sector) { last io.Reader.fill(_, 1) returned 0 }
+
   var reader = io.reader_or_stdin(file.path()), bytes = List<u8>()
   bytes.reserve_exact(reserved_size)
   read_up_to(image.header_size, edit reader, edit bytes)
+  if bytes.size < image.header_size { return bytes }  // The input has already ended.
   read_up_to(image.stated_size(bytes, sector) + 1, edit reader, edit bytes)
   bytes
 }
@@ -105,6 +109,7 @@ fn run(command: Command) {
         and (booted.program() == bytes or booted.memory == bytes))
   }
 
+  claim if fails Misfit(_) { save never called }
   claim never uses files except [files.read, save]
 
   // However long the input is, no more of it is held than it takes to see that it's too long.

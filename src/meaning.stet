@@ -207,3 +207,16 @@ pub proof fn rest_writes(stream: [u8], size: Int, program: [u8], from: Int, midd
     rest_writes(stream[step.size..], size - step.size, program, from + step.length, middle, to)
   }
 }
+
+// Cutting a valid stream short loses some of its program.
+pub proof fn less_unpacks_to_less(part: [u8], stream: [u8], written: Int) {
+  require is_valid(stream, written), part.size < stream.size, part == stream[..part.size]
+  claim unpacked_size(part) < unpacked_size(stream)
+  decreases part.size
+
+  keeps_first_step(stream, part.size)
+  if starts_whole(part) {
+    step = first_step(stream)
+    less_unpacks_to_less(part[step.size..], stream[step.size..], written + step.length)
+  }
+}
