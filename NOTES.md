@@ -15,7 +15,7 @@
 8. A good image is refused only if the machine has no place for it, and is read to the highest place. It fits in `needs` bytes, and in no fewer.
 9. An image that's cut short, or has any one of its own bytes changed, is refused on every machine, with or without filler.
 10. A machine's options never change the image that `pack` writes.
-11. An image that doesn't fit is refused before it's unpacked, without taking the memory that its header asks for.
+11. An image that doesn't fit is refused before it's unpacked, without taking the memory that its header asks for. Only the file is held, to check it.
 
 ## Other rules
 - A program always packs to the same image, on any processor and any number of cores.
