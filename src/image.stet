@@ -193,7 +193,6 @@ pub proof fn filler_hides_no_changed_byte(image: [u8], filler: [u8], at: Int, by
         meaning.less_unpacks_to_less(image[24..], changed[24..], 0)
       }
     } else {
-      prove changed == image.with_item_at(at, byte)
       a_changed_byte_is_noticed(image, at, byte)
     }
   }

@@ -214,7 +214,6 @@ pub proof fn less_unpacks_to_less(part: [u8], stream: [u8], written: Int) {
   claim unpacked_size(part) < unpacked_size(stream)
   decreases part.size
 
-  keeps_first_step(stream, part.size)
   if starts_whole(part) {
     step = first_step(stream)
     less_unpacks_to_less(part[step.size..], stream[step.size..], written + step.length)

@@ -71,6 +71,8 @@ fn lowest_read(machine: Machine, header: Header, size: ReadSize) -> Int {
   var address = step_up(0, machine, header)
   for done, kept in ranges {
     invariant 0 <= address <= 4 * max_number and can_unpack_from(address, machine, header)
+
+    // The address is clear of the ranges so far, and none that was stepped over would do.
     invariant every earlier in ranges[..done] { earlier.is_outside(address, size) }
     invariant every lower in 0..address { not suits(lower, size, machine, header) }
 
@@ -90,6 +92,8 @@ fn highest_read(machine: Machine, header: Header, size: ReadSize) -> Int {
   var address = step_down(machine.memory - size, machine, header)
   for done, kept in ranges {
     invariant address <= top and can_unpack_from(address, machine, header)
+
+    // The address is clear of the ranges so far, and none that was stepped over would do.
     invariant every earlier in ranges[..done] { earlier.is_outside(address, size) }
     invariant every higher in address + 1..=top { not suits(higher, size, machine, header) }
 
