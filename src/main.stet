@@ -168,6 +168,8 @@ fn main() -> u8 {
       image.Refusal(refusal) => io.report(1, "bootpack: {refusal.message}")
       in_place.Fault(fault) => io.report(1, "bootpack: {fault.message}")
       Misfit(:covers_kept) => io.report(1, "bootpack: the program would cover a kept address")
+      Misfit(:read_covers_kept) => io.report(1, "bootpack: the read would cover a kept address")
+      Misfit(:read_in_the_way) => io.report(1, "bootpack: the image would be in the program's way")
       Misfit(:needs(size)) => io.report(1, "bootpack: it doesn't fit, and needs {size} bytes")
       NoMemoryToDump(_) => io.report(2, "bootpack: --dump can only be used with --memory")
       OverwritesInput(_) => io.report(2, "bootpack: the output would overwrite the input")

@@ -23,19 +23,29 @@ pub data Machine {
   kept: List<Kept> = [],
   sector: Step = 1,
   align: Step = 1,
-}
+  read_at: Address? = none,  // the only address that its ROM can read to
+} where (read_at else 0) % align == 0
 
 // `needs` is the smallest memory that would do.
 pub data Placement { read_at: Size, sectors: Size, needs: Size }
 
-pub type Misfit = covers_kept | needs(Size)
+// More memory only helps with the last of these.
+pub type Misfit = covers_kept | read_covers_kept | read_in_the_way | needs(Size)
 
-// Returns the highest place for the image.
+// Returns the highest place for the image. A machine with a `read_at` has no place but that.
 pub fn place(machine: Machine, header: Header) -> Placement fails Misfit {
   claim if succeeds { is_best(result, machine, header) }
   claim (fails :covers_kept) == not machine.is_free(machine.at, header.program_size)
   claim if fails :needs(size) {
     size > machine.memory and is_least_memory(size, machine, header)
+  }
+
+  claim if fails :read_covers_kept {
+    machine.read_at is some(address) and not machine.is_free(address, read_size(machine, header))
+  }
+
+  claim if fails :read_in_the_way {
+    machine.read_at is some(address) and not can_unpack_from(address, machine, header)
   }
 
   // It's only refused if there's no place at all.
@@ -45,13 +55,25 @@ pub fn place(machine: Machine, header: Header) -> Placement fails Misfit {
 
   claim terminates
 
-  if machine.kept.any(kept => kept.overlaps(machine.at, header.program_size)) { fail :covers_kept }
+  if machine.keeps_any(machine.at, header.program_size) { fail :covers_kept }
 
   size = header.image_size().round_up(machine.sector)
-  needs = max(machine.at + header.program_size, lowest_read(machine, header, size) + size)
+  if machine.read_at is some(address) {
+    if machine.keeps_any(address, size) { fail :read_covers_kept }
+    (below, above) = nearest_reads(machine, header)
+    if below < address < above { fail :read_in_the_way }
+  }
+
+  lowest = machine.read_at else lowest_read(machine, header, size)
+  needs = max(machine.at + header.program_size, lowest + size)
   if needs > machine.memory { fail :needs(needs) }
 
-  Placement { read_at: highest_read(machine, header, size), sectors: size / machine.sector, needs }
+  read_at = machine.read_at else highest_read(machine, header, size)
+  Placement { read_at, sectors: size / machine.sector, needs }
+}
+
+fn Machine.keeps_any(self, start: Int, size: Size) -> Bool {
+  @kept.any(kept => kept.overlaps(start, size))
 }
 
 fn Kept.overlaps(self, start: Int, size: Size) -> Bool {
@@ -158,7 +180,8 @@ pub spec fn suits(address: Int, size: Int, machine: Machine, header: Header) -> 
 // Whether the machine could boot by reading the image to this address, if it had this much memory.
 pub spec fn is_place(address: Int, memory: Int, machine: Machine, header: Header) -> Bool {
   size = read_size(machine, header)
-  machine.at + header.program_size <= memory
+  (machine.read_at is none or machine.read_at == address)
+    and machine.at + header.program_size <= memory
     and machine.is_free(machine.at, header.program_size)
     and 0 <= address <= memory - size
     and suits(address, size, machine, header)

@@ -44,6 +44,42 @@ test "an image may need more than any machine has" {
   expect place(Machine { ..machine, at: most, kept: [] }, largest) fails :needs(0x4_0000_0000)
 }
 
+test "a given address is the only place, and decides what's needed" {
+  machine = Machine { memory: 1024, at: 256, sector: 64 }
+  expect place(Machine { ..machine, read_at: 0 }, small)
+    == Placement { read_at: 0, sectors: 1, needs: 340 }
+  expect place(Machine { ..machine, read_at: 960 }, small)
+    == Placement { read_at: 960, sectors: 1, needs: 1024 }
+  expect place(Machine { ..machine, read_at: 961 }, small) fails :needs(1025)
+  expect place(Machine { ..machine, read_at: max_number }, small) fails :needs(0x1_0000_0040)
+}
+
+test "from a given address, the packed bytes end at the program's start, or past its margin" {
+  machine = Machine { memory: 1024, at: 100, sector: 64 }
+  expect place(Machine { ..machine, read_at: 63 }, small).needs == 184
+  expect place(Machine { ..machine, read_at: 148 }, small).needs == 212
+  expect place(
+    Machine { ..machine, memory: each(0, 1024), read_at: each(64, 147) },
+    small,
+  ) fails :read_in_the_way
+}
+
+test "a given read may not cover a kept address, even with filler or beyond the memory" {
+  machine = Machine { memory: 1024, kept: [keep(300, 300)], sector: 64 }
+  expect place(Machine { ..machine, read_at: 236 }, small).needs == 300
+  expect place(Machine { ..machine, read_at: 301 }, small).needs == 365
+  expect place(
+    Machine { ..machine, memory: each(0, 1024), read_at: each(237, 300) },
+    small,
+  ) fails :read_covers_kept
+}
+
+test "an empty program's image is never in its way" {
+  address = each(0..=40)
+  expect place(Machine { memory: 64, at: 30, read_at: address }, sizes(0, 0, 0))
+    == Placement { read_at: address, sectors: 24, needs: max(30, address + 24) }
+}
+
 fn covers_kept(machine: Machine, start: Int, size: Int) -> Bool {
   for address in start..start + size {
     if machine.kept.any(kept => kept.first <= address <= kept.last) { return true }
@@ -58,7 +94,8 @@ fn plain_read(machine: Machine, memory: Int, header: Header, sectors: Int) -> In
   if program_end > memory { return none }
   for address in reverse 0..memory {
     packed_end = address + 24 + header.stream_size
-    if address % machine.align == 0
+    if (machine.read_at is none or machine.read_at == address)
+        and address % machine.align == 0
         and address + sectors * machine.sector <= memory
         and (packed_end >= program_end + header.margin or packed_end <= machine.at)
         and not covers_kept(machine, address, sectors * machine.sector) {
@@ -69,6 +106,17 @@ fn plain_read(machine: Machine, memory: Int, header: Header, sectors: Int) -> In
   none
 }
 
+// Folds generated numbers into a machine that's small enough to search by hand.
+fn small_machine(at: u8, ranges: [(u16, u8)], steps: (u8, u8)) -> Machine {
+  Machine {
+    memory: 0,
+    at,
+    kept: ranges.map(((first, more)) => keep(first % 400, first % 400 + more % 20)),
+    sector: 1 + steps.0 % 64,
+    align: 1 + steps.1 % 32,
+  }
+}
+
 test "agrees with trying every address and every memory" (
   lengths: (u8, u8, u8),
   at: u8,
@@ -77,13 +125,7 @@ test "agrees with trying every address and every memory" (
   spare: u8,
 ) {
   header = sizes(lengths.0 % 32, lengths.1 % 64, lengths.2 % 8)
-  machine = Machine {
-    memory: 0,
-    at,
-    kept: ranges.map(((first, more)) => keep(first % 400, first % 400 + more % 20)),
-    sector: 1 + steps.0 % 64,
-    align: 1 + steps.1 % 32,
-  }
+  machine = small_machine(at, ranges, steps)
 
   if covers_kept(machine, at, header.program_size) {
     expect place(Machine { ..machine, memory: spare }, header) fails :covers_kept
@@ -102,5 +144,36 @@ test "agrees with trying every address and every memory" (
     }
 
     expect expected == found.read_at and found.sectors == sectors and found.needs == needs
+  }
+}
+
+test "agrees with trying every memory, when the address is given" (
+  lengths: (u8, u8, u8),
+  at: u8,
+  ranges: List<(u16, u8)>,
+  steps: (u8, u8),
+  given: u16,
+  memory: u16,
+) {
+  header = sizes(lengths.0 % 32, lengths.1 % 64, lengths.2 % 8)
+  shape = small_machine(at, ranges, steps)
+  address = Int(given % 450).round_down(shape.align)
+  machine = Machine { ..shape, memory: memory % 600, read_at: address }
+
+  // If 600 bytes won't do, nothing will.
+  var sectors = 0, needs = 0
+  while sectors * machine.sector < 24 + header.stream_size { sectors += 1 }
+  while needs < 600 and plain_read(machine, needs, header, sectors) is none { needs += 1 }
+
+  if covers_kept(machine, at, header.program_size) {
+    expect place(machine, header) fails :covers_kept
+  } else if covers_kept(machine, address, sectors * machine.sector) {
+    expect place(machine, header) fails :read_covers_kept
+  } else if needs == 600 {
+    expect place(machine, header) fails :read_in_the_way
+  } else {
+    expect place(Machine { ..machine, memory: needs - 1 }, header) fails :needs(needs)
+    expect place(Machine { ..machine, memory: max(needs, machine.memory) }, header)
+      == Placement { read_at: address, sectors, needs }
   }
 }
