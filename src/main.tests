@@ -140,21 +140,29 @@ test "what doesn't fit prints no sizes, and leaves the output alone" with scenar
       == refusal(1, "it doesn't fit, and needs 100 bytes")
     expect run_command("{command} --memory 1024 --at 16 --keep 99-99")
       == refusal(1, "the program would cover a kept address")
+    expect run_command("{command} --memory 639 --at 256 --sector 128 --read 512")
+      == refusal(1, "it doesn't fit, and needs 640 bytes")
+    expect run_command("{command} --memory 1024 --keep 639-639 --sector 128 --read 512")
+      == refusal(1, "the read would cover a kept address")
+    expect run_command("{command} --memory 1024 --read 47")
+      == refusal(1, "the image would be in the program's way")
     expect read_file("out") == "old"
   })
 }
 
+// An image with filler, as it comes back from a floppy.
+const disk: List<u8> = concat([
+  "IPB1",
+  [2],
+  "pn<",
+  [8, 0, 0, 0, 7, 0, 0, 0, 1, 0, 0, 0, 0x12],
+  ">K\t",
+  [6],
+  "boot 70",
+  "~".repeat(16),
+])
+
 test "a dump has what's left of the file, and the program" with scenarios {
-  disk = concat([
-    "IPB1",
-    [2],
-    "pn<",
-    [8, 0, 0, 0, 7, 0, 0, 0, 1, 0, 0, 0, 0x12],
-    ">K\t",
-    [6],
-    "boot 70",
-    "~".repeat(16),
-  ])
   with_tool(() => {
     write_file("boot.img", long_image)
     expect run_command("load boot.img - --memory 101 --at 4 --sector 16 --dump")
@@ -164,6 +172,33 @@ test "a dump has what's left of the file, and the program" with scenarios {
     expect run_command("load disk.img out --memory 72 --at 2 --keep 10-19 --sector 24 --dump")
       == CommandResult {}
     expect read_file_bytes("out") == concat([zeros(2), "boot 70", zeros(15), disk])
+  })
+}
+
+test "--read puts the image above or below the program, and doesn't change it" with scenarios {
+  machine = "--memory 0x400 --at 0x100 --keep 0-0xff --sector 128 --align 16 --read 0x200"
+  sizes = long_report + "read    512\nsectors 1\nneeds   640\n"
+  with_tool(() => {
+    write_file("boot", long_program)
+    expect run_command("pack boot boot.img {machine}") == CommandResult { stderr: sizes }
+    expect read_file_bytes("boot.img") == long_image
+    expect run_command("info boot.img {machine}") == CommandResult { stdout: sizes }
+    expect run_command("load boot.img - {machine}") == CommandResult { stdout: long_program }
+    expect run_command("info boot.img --memory 1024 --at 256 --sector 64 --read 0")
+      == CommandResult { stdout: long_report + "read    0\nsectors 1\nneeds   340\n" }
+  })
+}
+
+test "a dump has the file at --read" with scenarios {
+  with_tool(() => {
+    write_file("boot.img", long_image)
+    expect run_command("load boot.img - --memory 101 --at 4 --read 56 --dump")
+      == CommandResult { stdout: zeros(4) + long_program + "\u{3}END!" + zeros(8) }
+
+    write_file("disk.img", disk)
+    expect run_command("load disk.img out --memory 72 --at 2 --sector 24 --read 12 --dump")
+      == CommandResult {}
+    expect read_file_bytes("out") == concat([zeros(2), "boot 70", zeros(3), disk, zeros(12)])
   })
 }
 
@@ -188,6 +223,10 @@ test "mistakes in a machine's options" with scenarios {
     "pack boot out --memory 99 --dump",
     "pack boot out --memory 99 --sector 0",
     "pack boot out --memory x --memory 99",
+    "info good.img --read 512",
+    "info good.img --memory 1024 --align 16 --read 520",
+    "pack boot out --memory 1024 --read 512 --read 512",
+    "load good.img out --memory 1024 --read 0x",
   )
 
   with_tool(() => {

@@ -56,16 +56,20 @@ pub data Options {
   keep: List<Range>,  // addresses never to be written, both ends included
   sector: Positive?,  // the drive reads whole sectors of this size (default 1)
   align: Positive?,   // the read starts at a multiple of this (default 1)
+  read_at: Number?,   // read the image to this address (default the highest that will do)
 }
   where memory is not none or (at is none and keep.is_empty() and sector is none and align is none),
-    "--at, --keep, --sector and --align can only be used with --memory"
+    "--at, --keep, --sector and --align can only be used with --memory",
+    memory is not none or read_at is none, "--read can only be used with --memory",
+    (read_at?.value else 0) % (align?.value else 1) == 0, "--read must be a multiple of --align"
 
 pub Options is cli.Cli {
   memory as "--memory SIZE",
   at as "--at ADDRESS",
   keep as "--keep FIRST-LAST",
   sector as "--sector SIZE",
-  align as "--align SIZE"
+  align as "--align SIZE",
+  read_at as "--read ADDRESS"
 }
 
 pub fn Options.machine(self) -> Machine? {
@@ -75,5 +79,6 @@ pub fn Options.machine(self) -> Machine? {
     kept: @keep.map(range => range.kept),
     sector: @sector?.value else 1,
     align: @align?.value else 1,
+    read_at: @read_at?.value,
   }
 }

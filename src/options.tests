@@ -12,8 +12,16 @@ test "the options describe a machine, or none" {
   ) == Machine { memory: 1 << 32, at: 255, kept, sector: 128, align: 10 }
 }
 
+test "--read may be any multiple of --align, even 0 or one beyond the memory" {
+  address = each(0, 48, 1 << 32)
+  expect machine_of("--read 0x{address.hex(1)} --align 16 --memory 9")
+    == Machine { memory: 9, align: 16, read_at: address }
+  expect machine_of("--memory 9 --read 7") == Machine { memory: 9, read_at: 7 }
+  expect machine_of("--memory 99 --align 16 --read {each(1, 8, 47)}") fails _
+}
+
 test "a bad number is refused" {
-  option = each("--memory=", "--at=", "--sector=", "--align=", "--keep=0-")
+  option = each("--memory=", "--at=", "--sector=", "--align=", "--read=", "--keep=0-")
   number = each(
     "",
     "0x",
@@ -38,5 +46,5 @@ test "so is a bad range, or a step of 0" {
 }
 
 test "an option needs --memory, even with its default value" {
-  expect machine_of(each("--at 0", "--keep 0-0", "--sector 1", "--align 1")) fails _
+  expect machine_of(each("--at 0", "--keep 0-0", "--sector 1", "--align 1", "--read 0")) fails _
 }
