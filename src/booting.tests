@@ -44,10 +44,36 @@ test "the memory is zeros, then the file, then the program, in `needs` bytes or 
   }
 }
 
+test "a given address boots there or not at all, and the chosen one changes only `needs`" (
+  pieces: List<Piece>,
+  at: u8,
+  sector: u8,
+) {
+  program = copy samples.program(pieces).first_items(100)
+  packed = packer.pack(program)
+  machine = Machine { memory: 600, at, sector: 1 + sector % 64 }
+  file = with_filler(packed, machine.sector)
+  chosen = boot(file, machine)
+  for read_at in 0..=chosen.placement.read_at {
+    booted = boot(file, Machine { ..machine, read_at }) catch Misfit(:read_in_the_way) {
+      expect at < read_at + packed.size < at + chosen.header.memory_size()
+      continue
+    }
+
+    var memory = List.filled(600, u8(0))
+    memory[read_at..][..file.size].copy_from(file)
+    memory[at..][..program.size].copy_from(program)
+    expect booted.memory == memory and booted.placement.read_at == read_at
+  }
+
+  given = boot(file, Machine { ..machine, read_at: chosen.placement.read_at })
+  expect given == Booted { ..chosen, placement: Placement { ..chosen.placement, needs: 600 } }
+}
+
 const roomy = Machine { memory: 200, at: 2, sector: 24 }
 
 test "an image that's cut short is refused as that, even where it wouldn't fit" {
-  machine = Machine { ..roomy, memory: each(0, 200) }
+  machine = Machine { ..roomy, memory: each(0, 200), read_at: each(none, 100) }
   packed = packer.pack("boot 70")
   for size in 0..packed.size {
     expect boot(packed[..size], machine) fails image.Refusal.truncated
@@ -105,4 +131,8 @@ test "a margin that's too small is refused where a write would land on unread in
   forged = image.assemble(Header { ..image.read_header(packed), margin: 0 }, packed[24..])
   expect boot(forged, Machine { memory: 61 }) fails in_place.Fault.overrun
   expect boot(forged, Machine { memory: 62 }).program() == program.bytes
+
+  flush = 61 - forged.size
+  expect boot(forged, Machine { memory: 99, read_at: flush }) fails in_place.Fault.overrun
+  expect boot(forged, Machine { memory: 99, read_at: flush + 1 }).program() == program.bytes
 }
