@@ -45,6 +45,10 @@ pub fn boot(file: [u8], machine: Machine) -> Booted fails image.Refusal | Misfit
     size == machine.memory and address + bytes.size <= size and machine.is_free(address, bytes.size)
   }
 
+  // A machine that has its own address to read to never has the file read to another.
+  claim if machine.read_at is some(given) and succeeds { result.placement.read_at == given }
+  claim before read_in(_, address, _) { machine.read_at is none or machine.read_at == address }
+
   claim before in_place.unpack_at(_, layout) {
     layout.limit <= machine.memory and machine.is_free(layout.at, layout.limit - layout.at)
   }
@@ -84,4 +88,27 @@ fn read_in(file: [u8], address: Size, memory_size: Size) -> List<u8> {
   var memory = List.filled(memory_size, u8(0))
   memory[address..address + file.size].copy_from(file)
   memory
+}
+
+// Giving a machine the address that would have been chosen changes nothing but `needs`.
+pub proof fn the_chosen_address_may_be_given(file: [u8], machine: Machine, given: Machine) {
+  require machine.read_at is none, Machine { ..given, read_at: none } == machine
+
+  // Even a forged image boots on both or on neither, and a bad stream has the same fault.
+  spec header = image.header_of(file)
+  claim if place(machine, header) succeeds and given.read_at == place(machine, header).read_at {
+    (boot(file, given) succeeds) == (boot(file, machine) succeeds)
+      and if boot(file, machine) fails in_place.Fault(fault) {
+        boot(file, given) fails in_place.Fault(same) and same == fault
+      }
+  }
+
+  claim if boot(file, machine) succeeds and given.read_at == boot(file, machine).placement.read_at {
+    chosen = boot(file, machine)
+    booted = boot(file, given)
+    booted.header == chosen.header
+      and booted.memory == chosen.memory
+      and booted.program() == chosen.program()
+      and booted.placement == Placement { ..chosen.placement, needs: booted.placement.needs }
+  }
 }

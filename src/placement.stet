@@ -66,6 +66,7 @@ pub fn place(machine: Machine, header: Header) -> Placement fails Misfit {
 
   lowest = machine.read_at else lowest_read(machine, header, size)
   needs = max(machine.at + header.program_size, lowest + size)
+  prove is_place(lowest, needs, machine, header)
   if needs > machine.memory { fail :needs(needs) }
 
   read_at = machine.read_at else highest_read(machine, header, size)
@@ -201,4 +202,13 @@ pub spec fn is_best(placement: Placement, machine: Machine, header: Header) -> B
     and every higher: Int {
       if higher > placement.read_at { not is_place(higher, machine.memory, machine, header) }
     }
+}
+
+// Giving a machine the address that would have been chosen changes nothing but `needs`.
+pub proof fn the_chosen_address_may_be_given(machine: Machine, given: Machine, header: Header) {
+  require machine.read_at is none, Machine { ..given, read_at: none } == machine
+  claim if place(machine, header) succeeds and given.read_at == place(machine, header).read_at {
+    placed = place(given, header)
+    placed == Placement { ..place(machine, header), needs: placed.needs }
+  }
 }
