@@ -46,6 +46,17 @@ memory[0x7C00:0x7C00 + SIZE] = program
 assert run(f"load --dump disk.img --memory {needs} {shape} dump")[0] == 0
 assert Path("dump").read_bytes() == memory
 
+# A given address may be the lowest that works, the highest, or below the program.
+assert run(f"load --read {read} disk.img - --memory {needs} {shape} --dump") == (0, memory, "")
+assert run(f"load disk.img - --memory {MOST} {shape} --read {read - 16}") == (
+    1, b"", "bootpack: the image would be in the program's way\n")
+chosen = sizes(f"info disk.img --memory {MOST} {shape}")
+assert sizes(f"info disk.img --memory {MOST} {shape} --read {chosen['read']}") == {
+    **chosen, "needs": MOST}
+assert run(f"pack --read 0 boot low.img --memory {MOST} --at {MOST - SIZE}")[0] == 0
+assert Path("low.img").read_bytes() == image
+assert run(f"load low.img - --memory {MOST} --at {MOST - SIZE} --read 0") == (0, program, "")
+
 # The largest memory is dumped whole.
 with subprocess.Popen([TOOL, *f"load disk.img - --memory {MOST} {shape} --dump".split()],
                       stdout=subprocess.PIPE) as tool:
@@ -73,6 +84,10 @@ assert run(f"load forged.img out --memory {MOST} --at {MOST} --align {MOST} --ke
     1, b"", f"bootpack: it doesn't fit, and needs {2 * MOST + 24 + len(stream)} bytes\n")
 assert run("info forged.img --memory 65536") == (
     1, b"", f"bootpack: it doesn't fit, and needs {size} bytes\n")
+assert run(f"info forged.img --memory {MOST} --read {MOST}") == (
+    1, b"", f"bootpack: it doesn't fit, and needs {MOST + 24 + len(stream)} bytes\n")
+assert run(f"info forged.img --memory {MOST} --read 0") == (
+    1, b"", "bootpack: the image would be in the program's way\n")
 assert run(f"info /dev/zero --memory 1 --sector {MOST}") == (
     1, b"", "bootpack: it isn't a boot image\n")
 
