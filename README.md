@@ -34,6 +34,7 @@ Each command takes these options. The others all need `--memory`, and none chang
 | `--keep FIRST-LAST` | Addresses never to be written, both ends included. It may be repeated. |
 | `--sector SIZE` | The drive reads whole sectors of this size. The default is 1. |
 | `--align SIZE` | The read starts at a multiple of this. The default is 1. |
+| `--read ADDRESS` | Where the image's first byte is read to, which has to be a multiple of `--align`. The default is the highest address that will do. |
 | `--dump` | For `load` only: write the whole memory, which is zeros, with the file at `read` and the program over that. |
 
     $ tmp/main info tmp/boot.img --memory 0x400 --at 0x100 --keep 0-0xff --keep 0x2f8-0x3ff --sector 128 --align 16
@@ -46,6 +47,8 @@ Each command takes these options. The others all need `--memory`, and none chang
     needs   384
 
 The image's sectors, header included, are read to `read`. That's the highest aligned address where they're within the memory and cover nothing kept, and where the packed bytes end at least the margin past the program's end, or else at or below its start. `needs` is the smallest `--memory` that would do. If it doesn't fit, the exit code is 1, and the message says what it needs, or that the program covers a kept address.
+
+If your ROM always reads to one address, give that as `--read`. It may be above or below the program, and has to meet the same rules. `needs` is then the smallest `--memory` for that address. No memory will do if the read would cover a kept address, or the packed bytes would be in the program's way, so the message says that instead.
 
 With `--sector`, the file may have filler to exactly the end of its last sector, as it comes back from a floppy.
 
@@ -102,7 +105,8 @@ The proofs are about the source code, with its vector loops. They assume that th
 - No image makes the loader crash, loop forever or reach outside the simulated memory. But without `--memory`, a forged one of 330 KB can ask for 4 GiB of that memory, and a larger one for up to 8 GiB.
 - Without `--memory`, an image loads exactly when its magic bytes, sizes and two checksums are right, its stream is valid, and its margin is enough and no larger than the stream.
 - A good image is refused if it's cut short anywhere, or has any one byte changed. Wider damage is left to CRC-32, which misses about one case in four billion, and is no defense against forgery.
-- On a machine, `read` is the highest address that the rules allow. The image has a place in `needs` bytes and in no fewer, and a good image is refused only if it has no place.
+- On a machine, `read` is the highest address that the rules allow, and with `--read` they allow no other. The image has a place in `needs` bytes and in no fewer, and a good image is refused only if it has no place.
+- With `--read`, the file is never read to any other address. Giving the address that would have been chosen changes nothing but `needs`: the same files boot, with the same sizes and the same memory.
 - A boot leaves exactly the stream's program at `--at`, the rest of the file at `read`, and zeros elsewhere. Even for a forged image that's then refused, neither the read nor any command changes a kept address, or reaches outside the memory.
 - A wrong length or image checksum is reported before a lack of room, and that before the machine's memory is taken.
 - On every machine, a file that's shorter than its good image is refused. So is one with any one of the image's bytes changed, whatever filler follows. An image that's cut and then filled up again counts as wider damage.
@@ -117,7 +121,7 @@ The proofs are about the source code, with its vector loops. They assume that th
 - That the stream is no longer than if any form of repeat could use either match. A version that tries everything is compared with the real encoder, on programs of up to about 5,000 bytes.
 - That the format which the proofs use is the documented one, against examples worked by hand and a plain machine that moves one byte at a time.
 - That the image is the same on any processor and any number of cores. test/machines.py tries one to four cores, this processor's vectors, a build without AVX-512 and one without vectors. It can't try more cores than the machine has, another architecture, or the optimized code for a processor without AVX2.
-- The command line, the machine that its options describe, the sizes that it prints, that `--dump` chooses what's saved, that the options don't change the image, and that it reads the right file unchanged and writes the right one.
+- The command line, the machine that its options describe, the sizes that it prints, which of several reasons it gives for refusing a `--read` address, that `--dump` chooses what's saved, that the options don't change the image, and that it reads the right file unchanged and writes the right one.
 - That an output file is saved whole or not at all, and that no command overwrites its input.
 - That reading stops as soon as an input is too long. test/oversized.py also packs a program of exactly 2 GiB, which needs 6 GB of memory.
 - The time and real memory that a boot takes. test/booting.py tries a 4 GiB machine, and 35,000 kept ranges.
