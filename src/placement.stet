@@ -145,7 +145,14 @@ fn step_down(from: Int, machine: Machine, header: Header) -> Int {
 
   (below, above) = nearest_reads(machine, header)
   address = from.round_down(machine.align)
+  proof rounding_down_skips_no_multiple(from, machine.align)
+  proof rounding_down_skips_no_multiple(below, machine.align)
   if below < address < above { below.round_down(machine.align) } else { address }
+}
+
+proof fn rounding_down_skips_no_multiple(from: Int, step: Step) {
+  require -3 * max_number <= from
+  claim every higher in from.round_down(step) + 1..=from { higher % step != 0 }
 }
 
 // The image would be in the program's way at any address between these two.
