@@ -93,10 +93,13 @@ fn lowest_read(machine: Machine, header: Header, size: ReadSize) -> Int {
   ranges = machine.kept.sorted_by(kept => kept.last)
   var address = step_up(0, machine, header)
   for done, kept in ranges {
+    // The address would do if nothing were kept.
     invariant 0 <= address <= 4 * max_number and can_unpack_from(address, machine, header)
 
-    // The address is clear of the ranges so far, and none that was stepped over would do.
+    // It's clear of the ranges so far.
     invariant every earlier in ranges[..done] { earlier.is_outside(address, size) }
+
+    // None that was stepped over would do.
     invariant every lower in 0..address { not suits(lower, size, machine, header) }
 
     if kept.overlaps(address, size) { address = step_up(kept.last + 1, machine, header) }
@@ -114,10 +117,13 @@ fn highest_read(machine: Machine, header: Header, size: ReadSize) -> Int {
   ranges = machine.kept.sorted_by(kept => -kept.first)
   var address = step_down(machine.memory - size, machine, header)
   for done, kept in ranges {
+    // The address would do if nothing were kept.
     invariant address <= top and can_unpack_from(address, machine, header)
 
-    // The address is clear of the ranges so far, and none that was stepped over would do.
+    // It's clear of the ranges so far.
     invariant every earlier in ranges[..done] { earlier.is_outside(address, size) }
+
+    // None that was stepped over would do.
     invariant every higher in address + 1..=top { not suits(higher, size, machine, header) }
 
     if kept.overlaps(address, size) { address = step_down(kept.first - size, machine, header) }
@@ -146,7 +152,6 @@ fn step_down(from: Int, machine: Machine, header: Header) -> Int {
   (below, above) = nearest_reads(machine, header)
   address = from.round_down(machine.align)
   proof rounding_down_skips_no_multiple(from, machine.align)
-  proof rounding_down_skips_no_multiple(below, machine.align)
   if below < address < above { below.round_down(machine.align) } else { address }
 }
 
