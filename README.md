@@ -94,24 +94,40 @@ The margin is small, since no tail of the shortest stream is larger than it woul
 
 **Proved**
 
-The proofs are about the source code, with its vector loops. They assume that the real machine has enough memory, that Stet's compiler and libraries are right, and that work on several cores gives the result of doing it in order.
+The proofs are about the source code. They assume that your computer has enough memory, that Stet's compiler and libraries are right, and that work on several cores gives the result of doing it in order.
 
+They cover packing, loading and booting, but little of the command around those. That it reads your options rightly, uses the machine that they describe, and prints and saves the right things is only tested.
+
+Below, the *stream* is an image's packed bytes, and a *good* image is one that loads without `--memory`.
+
+Packing:
 - Every program of up to 2 GiB packs, and a larger one is refused. Packing never crashes or loops forever.
-- An image loads as exactly the program that was packed.
-- Unpacking in place never writes on a byte that's still to be read, and gives the same bytes as unpacking into separate memory would.
-- The margin that `pack` records is the smallest for its stream: a valid stream unpacks with that margin, and is refused with any less.
+- The image is good, and loads as exactly the program that was packed.
+- The recorded margin is the smallest for that stream: it unpacks with that much spare memory, and not with less.
 - The margin is at most 3 bytes for each 64 KiB of program, rounded up. So is the amount by which a stream can be larger than its program.
-- Every match that's found is real, and no encoding of those matches is shorter than the stream. An encoding may use literals anywhere, any part of a position's near match in the two-byte repeat, and any part of its longest match in the other repeats. How good the matches are is only tested: a finder that found none would pass this proof.
+- Every match that's found is real, and no encoding of those matches is shorter than the stream. Two are kept at each position: one within 4 KiB for the two-byte repeat, and one for the other repeats. An encoding may use any part of them, and literals anywhere. How good the matches are is only tested.
+
+Loading, with or without `--memory`:
+- Unpacking in place never writes on a byte that's still to be read, and gives the same bytes as unpacking into separate memory would.
 - No image makes the loader crash, loop forever or reach outside the simulated memory. But without `--memory`, a forged one of 330 KB can ask for 4 GiB of that memory, and a larger one for up to 8 GiB.
-- Without `--memory`, an image loads exactly when its magic bytes, sizes and two checksums are right, its stream is valid, and its margin is enough and no larger than the stream.
-- A good image is refused if it's cut short anywhere, or has any one byte changed. Wider damage is left to CRC-32, which misses about one case in four billion, and is no defense against forgery.
-- On a machine, `read` is the highest address that the rules allow, and with `--read` they allow no other. The image has a place in `needs` bytes and in no fewer, and a good image is refused only if it has no place.
-- With `--read`, the file is never read to any other address. Giving the address that would have been chosen changes nothing but `needs`: the same files boot, with the same sizes and the same memory.
-- A boot leaves exactly the stream's program at `--at`, the rest of the file at `read`, and zeros elsewhere. Even for a forged image that's then refused, neither the read nor any command changes a kept address, or reaches outside the memory.
-- A wrong length or image checksum is reported before a lack of room, and that before the machine's memory is taken.
-- On every machine, a file that's shorter than its good image is refused. So is one with any one of the image's bytes changed, whatever filler follows. An image that's cut and then filled up again counts as wider damage.
-- The command never panics, and only saves an image, a program or a memory that `pack` or `load` has finished. It saves nothing if the image doesn't fit.
-- The command only succeeds once it has read its input to the end. Yet the packer is never given more than one byte past 2 GiB, nor the loader more than one byte past the size in the header, rounded up to whole sectors.
+- A good image is refused if it's cut short anywhere, or if any one of its bytes is changed, whatever filler follows that. Wider damage is left to CRC-32, and so is an image that's cut and then filled up again. CRC-32 misses about one case in four billion, and is no defense against forgery.
+
+Loading without `--memory`:
+- An image loads exactly when its magic bytes, sizes and two checksums are right, its stream is valid, and its margin is enough and no larger than the stream.
+
+Booting with `--memory`:
+- `read` is the highest address that the rules in "Fitting a machine" allow. With `--read`, the file is read to that address and never to another.
+- A good image boots whenever those rules give it a place. It has one in `needs` bytes, and in no fewer. The rules trust the recorded margin, so a forged image that records too little may boot on one machine and be refused on another.
+- Giving `--read` the address that would have been chosen changes nothing but, perhaps, `needs`.
+- A boot leaves exactly the program at `--at`, what's left of the file at `read`, and zeros elsewhere.
+- No boot changes a kept address, even for a forged image that's then refused.
+- A wrong length or image checksum is reported before a lack of room. An image that doesn't fit is refused before the machine's memory is taken.
+
+The command:
+- It never crashes.
+- It only saves a finished image, program or dump, and saves nothing when it says that the image doesn't fit.
+- It only succeeds once it has read its input to the end.
+- It gives the packer at most one byte past 2 GiB. It gives the loader at most one byte past the size in the header, rounded up to whole sectors.
 
 **Checked on every call**
 - While `pack` traces the margin, it compares what each command would write with the program, and would panic without saving the image if they differed. It's proved that the trace accepts every valid stream of the program, and that the packer writes one, so this only guards against a fault in the compiler or the machine.
@@ -121,8 +137,8 @@ The proofs are about the source code, with its vector loops. They assume that th
 - That the stream is no longer than if any form of repeat could use either match. A version that tries everything is compared with the real encoder, on programs of up to about 5,000 bytes.
 - That the format which the proofs use is the documented one, against examples worked by hand and a plain machine that moves one byte at a time.
 - That the image is the same on any processor and any number of cores. test/machines.py tries one to four cores, this processor's vectors, a build without AVX-512 and one without vectors. It can't try more cores than the machine has, another architecture, or the optimized code for a processor without AVX2.
-- The command line, the machine that its options describe, the sizes that it prints, which of several reasons it gives for refusing a `--read` address, that `--dump` chooses what's saved, that the options don't change the image, and that it reads the right file unchanged and writes the right one.
-- That an output file is saved whole or not at all, and that no command overwrites its input.
+- The command line, the machine that its options describe, that each command checks the fit on that machine, the sizes that it prints, which of several reasons it gives for refusing a `--read` address, that `--dump` chooses what's saved, that the options don't change the image, and that it reads the right file unchanged and writes the right one.
+- That an output file is saved whole or not at all, and that no command overwrites its input. Standard error isn't checked, so don't redirect it to the input.
 - That reading stops as soon as an input is too long. test/oversized.py also packs a program of exactly 2 GiB, which needs 6 GB of memory.
 - The time and real memory that a boot takes. test/booting.py tries a 4 GiB machine, and 35,000 kept ranges.
 - Speed. test/large.py times eleven kinds of 2 MiB program, and checks their images with a second loader. Run it by `stet test --thorough --scripts`, since without `--thorough` it gets a development build, which is too slow to pass.
