@@ -1,5 +1,35 @@
 # Reviews
 
+## 2027-01-06, at d127966
+
+This second review looked where the one below didn't, at the same code. One small bug was found, and it needs a closed standard input. The bug below is still there.
+
+### Bugs
+
+1. **A closed standard input, given as `/dev/stdin`, is packed as an empty program.**
+   - Input:
+
+         printf 'abababababab, abababababab!' > boot
+         tmp/main pack boot boot.img
+         tmp/main pack /dev/stdin boot.img <&-
+
+   - Right answer: exit code 2, with `boot.img` left as it was. README.md gives that code for "a file that can't be read". `pack - boot.img <&-` does get it, and `cat /dev/stdin <&-` fails too.
+   - What it did: it printed `program 0`, exited with 0, and replaced the good image with an empty one of 24 bytes. `/dev/fd/0` does the same.
+
+### For the owner to decide
+
+- **May a save remove a leftover `.saving~` file that is its own input?** NOTES.md says that the next save removes such a file. With a good image put under the name that a killed save of `out` had left, `load .out.19f79b1921bbcfff.saving~ out` exited with 0, and its input was gone. A save to another name leaves the file alone, so this is unlikely to be met.
+
+### What was tried
+
+- 7,592 made-up programs of up to 2 MiB, and 687 real executables and scripts of up to 8 MiB, against a separate model in C. It follows plain hash chains, and takes the cheapest of every length of every command. Each stream was exactly as short as the model's, and each margin was what a byte-by-byte trace gave. Lengths and distances were at the edges of the commands, windows and blocks, and `STET_CORES` was 1 to 4, or 64.
+- Each of those images was booted with `--read` at the nearest allowed address above or below the program, most with filler. Every byte of every dump was right.
+- A search for slow and memory-hungry programs of 2 MiB, by mutating the worst so far, 700 in all. The slowest is two 8-byte words with the same first half, in random order. It took 1.0 s on one core and 0.29 s on four, where README.md's slowest kind took 0.8 s and 0.23 s. The hungriest took 27 MB, and 9 bytes for each of its own at 256 MiB, as README.md says.
+- 3,000 images with a floppy's damage: sectors swapped, repeated or blanked, a byte dropped, or the end cut and filled up again. Also every cut within the header, filled up with three kinds of byte. All were refused.
+- A terminal as input, nonblocking pipes with the program stopped and continued, numbered descriptors, a partly read standard input, `..` through links, a deleted working folder, names that are 255 bytes long or aren't UTF-8, file modes, a small stack, too few descriptors, and odd values of `STET_CORES`.
+
+Not tried: a block device, and files that the user may not read or write, since the review ran as root.
+
 ## 2027-01-06, at ee6f521
 
 One bug was found, and it's harmless. Packing, loading and placing gave no wrong answer.
